@@ -1,0 +1,23 @@
+// The routes by which house staff enter circuits and their limits.
+import json { Json }
+import server/http { Request, Response, Staff }
+import server/verbs { Verbs }
+import ./access
+import ./sheet { Circuit, Name, Watts }
+import ./state { database }
+
+pub fn add_routes(edit router: http.Router<Text>) {
+  router.write("PUT /circuits/:name", put_circuit)
+}
+
+data Limit is Json { limit_watts: Watts }
+data LimitView is Json { name: Text, limit_watts: Watts }
+
+fn put_circuit(caller: Staff<Text>, request: Request, name: Name, limit: Limit) -> Response {
+  database.write(request, caller, (state, tx) => {
+    access.require_house(tx)
+    is_new = not state.circuits.has(name)
+    state.circuits.put(name, Circuit { limit_watts: limit.limit_watts })
+    http.json_of(if is_new { 201 } else { 200 }, LimitView { name, limit_watts: limit.limit_watts })
+  })
+}

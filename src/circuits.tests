@@ -1,0 +1,24 @@
+import server/scenarios { anonymous, stored_rows }
+import ./venue { set_limit, with_server }
+
+with scenarios
+
+test "house staff enter a circuit, and then change its limit" {
+  with_server(() => {
+    expect set_limit("a1", 2400).status() == 201
+    changed = set_limit("a1", 1800)
+    expect changed.status() == 200 and changed.body == `{"name":"a1","limit_watts":1800}`
+    expect stored_rows("circuits").size == 1
+  })
+}
+
+test "a circuit needs a token, a good name and a limit that's in range" {
+  with_server(() => {
+    expect anonymous().put("/circuits/a1", `{"limit_watts":1}`).status() == 401
+    expect set_limit("A1", 2400).status() == 404
+    expect set_limit("a".repeat(65), 2400).status() == 404
+    expect set_limit("a1", -1).status() == 400
+    expect set_limit("a1", 1_000_001).status() == 400
+    expect stored_rows("circuits").is_empty()
+  })
+}

@@ -1,0 +1,51 @@
+// A venue's shared lighting patch sheet. NOTES.md lists what must always hold, and state.stet has
+// the rules that hold every route to that.
+
+import cores
+import settings
+import system
+import server/auth
+import server/config
+import server/http
+import server/saved_state
+import ./access
+import ./circuits
+import ./state { database }
+
+fn add_routes(edit router: http.Router<Text>) {
+  circuits.add_routes(edit router)
+  router.health("/healthz", () => true)
+}
+
+fn sign_in(request: http.SignInRequest, house_tokens: config.Tokens) -> auth.SignIn<Text> {
+  proof_of_house = auth.verify_token(request.bearer(), house_tokens)
+  auth.by_proof_lookup(proof_of_house, staff => :found("house:{staff.id}", access.house_rank))
+}
+
+fn main() {
+  system.private_file_modes()  // so that this machine's other users can't read what it saves
+  host = settings.host("HOST") else "127.0.0.1"
+  port = settings.port("PORT") else 8080
+  house_tokens = config.tokens_from_env("HOUSE_TOKENS")
+  http_config = http.Config {
+    max_body: 65_536,
+    staff_role: access.house_rank,
+    logged_params: ["name"],
+  }
+
+  // Check the settings first, since opening the data may upgrade it, and that can't be undone.
+  http_config.validate(host)
+  with saved_state.Store = database.open() {
+    cores.each(config.core_count(port), _ => {
+      http.serve(
+        host,
+        port,
+        http_config,
+        request => sign_in(request, house_tokens),
+        http.coded_errors,
+        add_routes,
+        store: database.upkeep(),
+      )
+    })
+  }
+}

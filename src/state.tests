@@ -1,0 +1,25 @@
+// These tests break each rule in `State.rules` on purpose. The routes never do, so nothing else
+// would notice if a rule were weakened or removed.
+
+// Returns whether the rules let this caller make this edit.
+fn is_allowed(id: Str, rank: Int, make_edit: fn(edit State)) -> Bool {
+  before = State {}
+  var after = copy before, tx = saved_state.fake_tx(id, Moment.epoch(), rank)
+  make_edit(edit after)
+  saved_state.run_rules(before, after, edit tx)
+  tx.broken_rule is none
+}
+
+fn add_circuits(edit state: State, count: Int) {
+  for number in 0..count { state.circuits.put("{number}", Circuit { limit_watts: 100 }) }
+}
+
+test "only house staff change circuits" {
+  expect is_allowed("house:hal", access.house_rank, state => add_circuits(edit state, 1))
+  expect not is_allowed("ann", each(0, 1), state => add_circuits(edit state, 1))
+}
+
+test "there are at most 10,000 circuits" {
+  expect is_allowed("house:hal", access.house_rank, state => add_circuits(edit state, 10_000))
+  expect not is_allowed("house:hal", access.house_rank, state => add_circuits(edit state, 10_001))
+}
