@@ -3,7 +3,16 @@ import error
 import server/saved_state { Tx }
 
 // The ranks that sign-in gives, which a change sees as `tx.role`.
+pub const stagehand_rank = 0
+pub const visitor_rank = 1
 pub const house_rank = 2
+
+// The roles that house staff can hand out. Their own isn't one, so that nobody can make themselves
+// a spare house token before they leave.
+pub table CrewRole | rank: Int {
+  stagehand        | stagehand_rank
+  visitor          | visitor_rank
+}
 
 pub fn is_house(tx: Tx) -> Bool {
   claim result == (tx.role == 2)

@@ -1,6 +1,7 @@
 // A venue's shared lighting patch sheet. NOTES.md lists what must always hold, and state.stet has
 // the rules that hold every route to that.
 
+import codec
 import cores
 import settings
 import system
@@ -10,16 +11,27 @@ import server/http
 import server/saved_state
 import ./access
 import ./circuits
+import ./crew
 import ./state { database }
 
 fn add_routes(edit router: http.Router<Text>) {
   circuits.add_routes(edit router)
+  crew.add_routes(edit router)
   router.health("/healthz", () => true)
 }
 
+// House staff's tokens come from a setting, and everyone else's from the store. A crew member's
+// name can't have a colon, so the two kinds of id never meet.
 fn sign_in(request: http.SignInRequest, house_tokens: config.Tokens) -> auth.SignIn<Text> {
-  proof_of_house = auth.verify_token(request.bearer(), house_tokens)
-  auth.by_proof_lookup(proof_of_house, staff => :found("house:{staff.id}", access.house_rank))
+  if auth.verify_token(request.bearer(), house_tokens) is some(verified) {
+    return auth.by_proof_lookup(verified, staff => :found("house:{staff.id}", access.house_rank))
+  }
+
+  auth.by_hash(request.bearer(), hash => {
+    found = database.state().crew.find(it => it.token_hash, codec.hex(hash))
+    (name, member) = found else return :unknown
+    :found(name, member.role.rank)
+  })
 }
 
 fn main() {

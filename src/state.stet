@@ -1,25 +1,50 @@
 // The stored data, and the rules that every change has to follow.
+import error
 import server/saved_state { Tx }
 import server/store
-import ./access
+import ./access { CrewRole }
 import ./sheet { Circuit }
 
 pub type Circuits = store.Table<Text, Circuit>
 
+// A visitor or a stagehand. `token_hash` is none while their token is revoked.
+pub data CrewMember { role: CrewRole, token_hash: Text? }
+pub data CrewIndexes { token_hash: store.Index<Text> }
+
+pub CrewIndexes is store.Indexes<Text, CrewMember> {
+  fn add_keys(edit self, _name: Text, member: CrewMember) {
+    if member.token_hash is some(hash) { @token_hash.add_unique(hash) }
+  }
+}
+
 // Each table's key is its row's name.
-pub type State { pub circuits: Circuits = store.Table() }
+pub type State {
+  pub circuits: Circuits = store.Table(),
+  pub crew: store.Table<Text, CrewMember, store.InMemory, CrewIndexes> = store.Table(),
+}
+
 pub State is store.Tables
 
 pub const database = saved_state.Database<State>.new()
 
 pub State is saved_state.Stored {
+  // A token may be revoked while a request that used it is still on its way.
+  fn check_caller(self, user: saved_state.AppUser, _now: Moment) {
+    hash = user.key_hash else return
+    if @crew.get(user.id)?.token_hash != some(hash) { fail error.new(401, code: "token_revoked") }
+  }
+
   fn rules(before: State, after: State, edit tx: Tx) {
-    State { circuits } = after  // A new table won't compile until it's listed here.
+    State { circuits, crew } = after  // A new table won't compile until it's listed here.
     is_house = access.is_house(tx)
 
     house_sets_limits = circuits.all_changes(before.circuits, (_, _, _) => is_house)
     kept_limits = tx.keeps_rule("only house staff change circuits", house_sets_limits)
     proved require kept_limits
+
+    house_sets_crew = crew.all_changes(before.crew, (_, _, _) => is_house)
+    kept_crew = tx.keeps_rule("only house staff hand out tokens", house_sets_crew)
+    proved require kept_crew
 
     tx.guard_rule(
       "there are at most 10,000 circuits",

@@ -23,3 +23,9 @@ test "there are at most 10,000 circuits" {
   expect is_allowed("house:hal", access.house_rank, state => add_circuits(edit state, 10_000))
   expect not is_allowed("house:hal", access.house_rank, state => add_circuits(edit state, 10_001))
 }
+
+test "only house staff hand out tokens" {
+  member = CrewMember { role: :visitor, token_hash: "abc" }
+  expect is_allowed("house:hal", access.house_rank, state => state.crew.put("bo", member))
+  expect not is_allowed("ann", each(0, 1), state => state.crew.put("bo", member))
+}

@@ -16,3 +16,9 @@ pub fn house() -> TestClient {
 pub fn set_limit(circuit: Str, watts: Int) -> Reply {
   house().put("/circuits/{circuit}", json.object().put("limit_watts", watts).finish())
 }
+
+// Has house staff add someone to the crew, and returns a client with their token.
+pub fn join(name: Str, role: Str) -> TestClient {
+  added = house().post("/crew", json.object().put("name", name).put("role", role).finish())
+  as_user(name).with_login(added)
+}
