@@ -1,0 +1,18 @@
+// The reasons for refusing a change to the sheet, as a client is sent them.
+import json { Json }
+
+pub type Conflict =
+  | overlap(Overlap)
+  | past_end(PastEnd)
+  | overload(Overload)
+  | unknown_circuit(UnknownCircuit)
+
+pub Conflict is Json { tag = :member("kind") }
+
+// Both fixtures would use the addresses from `first_address` to `last_address`.
+pub data Overlap { fixtures: List<Text>, universe: Int, first_address: Int, last_address: Int }
+pub data PastEnd { fixture: Text, universe: Int, last_address: Int }
+
+// `fixtures` is all that would be on the circuit.
+pub data Overload { circuit: Text, limit_watts: Int, load_watts: Int, fixtures: List<Text> }
+pub data UnknownCircuit { fixture: Text, circuit: Text }
