@@ -1,6 +1,7 @@
 // Who may do what. Handlers don't test the caller themselves.
 import error
 import server/saved_state { Tx }
+import server/verbs
 
 // The ranks that sign-in gives, which a change sees as `tx.role`.
 pub const stagehand_rank = 0
@@ -14,14 +15,21 @@ pub table CrewRole | rank: Int {
   visitor          | visitor_rank
 }
 
+// The caller of a route that's for visitors and house staff.
+pub type Patcher = verbs.HasRole<Text, visitor_rank>
+
 pub fn is_house(tx: Tx) -> Bool {
   claim result == (tx.role == 2)
 
   tx.role == house_rank
 }
 
-// A route that takes `Staff` has already tested this, but the proof of the rules only sees what's
-// tested inside the change.
+// A route that takes `Staff` or `Patcher` has already made these two tests, but the proof of the
+// rules only sees what's tested inside the change.
 pub fn require_house(tx: Tx) {
   if not is_house(tx) { fail error.forbidden("only house staff may do this") }
+}
+
+pub fn require_patcher(tx: Tx) {
+  if tx.role < visitor_rank { fail error.forbidden("stagehands can only read") }
 }

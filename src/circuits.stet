@@ -3,6 +3,7 @@ import json { Json }
 import server/http { Request, Response, Staff }
 import server/verbs { Verbs }
 import ./access
+import ./conflict
 import ./sheet { Circuit, Name, Watts }
 import ./state { database }
 
@@ -14,10 +15,14 @@ data Limit is Json { limit_watts: Watts }
 data LimitView is Json { name: Text, limit_watts: Watts }
 
 fn put_circuit(caller: Staff<Text>, request: Request, name: Name, limit: Limit) -> Response {
-  database.write(request, caller, (state, tx) => {
+  database.write(request, caller, (current, tx) => {
     access.require_house(tx)
-    is_new = not state.circuits.has(name)
-    state.circuits.put(name, Circuit { limit_watts: limit.limit_watts })
+    is_new = not current.circuits.has(name)
+    var draft = copy current.circuits
+    draft.put(name, Circuit { limit_watts: limit.limit_watts })
+    found = state.conflicts(current.fixtures, draft)
+    if not found.is_empty() { return conflict.refusal(found) }
+    current.circuits = draft
     http.json_of(if is_new { 201 } else { 200 }, LimitView { name, limit_watts: limit.limit_watts })
   })
 }

@@ -1,5 +1,5 @@
 import server/scenarios { anonymous, stored_rows }
-import ./venue { set_limit, with_server }
+import ./venue { house, set_limit, spot, with_circuits, with_server }
 
 with scenarios
 
@@ -20,5 +20,17 @@ test "a circuit needs a token, a good name and a limit that's in range" {
     expect set_limit("a1", -1).status() == 400
     expect set_limit("a1", 1_000_001).status() == 400
     expect stored_rows("circuits").is_empty()
+  })
+}
+
+test "a limit can't be lowered below the circuit's load" {
+  with_circuits(() => {
+    expect house().post("/fixtures", spot("foh", 1)).status() == 201
+    refused = set_limit("a1", 499)
+    expect refused.status() == 409
+    expect refused.json_at("conflicts")
+      == `[{"kind":"overload","circuit":"a1","limit_watts":499,"load_watts":500,"fixtures":["foh"]}]`
+    expect house().get("/sheet").int_at("circuits.0.limit_watts") == 1000
+    expect set_limit("a1", 500).status() == 200
   })
 }

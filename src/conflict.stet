@@ -1,11 +1,13 @@
 // The reasons for refusing a change to the sheet, as a client is sent them.
 import json { Json }
+import server/http { Response }
 
 pub type Conflict =
   | overlap(Overlap)
   | past_end(PastEnd)
   | overload(Overload)
   | unknown_circuit(UnknownCircuit)
+  | name_taken(Named)
 
 pub Conflict is Json { tag = :member("kind") }
 
@@ -16,3 +18,12 @@ pub data PastEnd { fixture: Text, universe: Int, last_address: Int }
 // `fixtures` is all that would be on the circuit.
 pub data Overload { circuit: Text, limit_watts: Int, load_watts: Int, fixtures: List<Text> }
 pub data UnknownCircuit { fixture: Text, circuit: Text }
+pub data Named { fixture: Text }
+
+// This has the same `error` and `message` as every other failure's response.
+data Refusal is Json { error: Text, message: Text, conflicts: List<Conflict> }
+
+pub fn refusal(take conflicts: List<Conflict>) -> Response {
+  body = Refusal { error: "conflict", message: "nothing was changed", conflicts }
+  http.json(409, json.encode(body))
+}

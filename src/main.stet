@@ -12,11 +12,13 @@ import server/saved_state
 import ./access
 import ./circuits
 import ./crew
+import ./fixtures
 import ./state { database }
 
 fn add_routes(edit router: http.Router<Text>) {
   circuits.add_routes(edit router)
   crew.add_routes(edit router)
+  fixtures.add_routes(edit router)
   router.health("/healthz", () => true)
 }
 

@@ -3,9 +3,12 @@ import error
 import server/saved_state { Tx }
 import server/store
 import ./access { CrewRole }
-import ./sheet { Circuit }
+import ./conflict { Conflict }
+import ./judge
+import ./sheet { Circuit, Fixture }
 
 pub type Circuits = store.Table<Text, Circuit>
+pub type Fixtures = store.Table<Text, Fixture>
 
 // A visitor or a stagehand. `token_hash` is none while their token is revoked.
 pub data CrewMember { role: CrewRole, token_hash: Text? }
@@ -20,12 +23,18 @@ pub CrewIndexes is store.Indexes<Text, CrewMember> {
 // Each table's key is its row's name.
 pub type State {
   pub circuits: Circuits = store.Table(),
+  pub fixtures: Fixtures = store.Table(),
   pub crew: store.Table<Text, CrewMember, store.InMemory, CrewIndexes> = store.Table(),
 }
 
 pub State is store.Tables
 
 pub const database = saved_state.Database<State>.new()
+
+// Returns all that's wrong with the sheet that these two tables make.
+pub fn conflicts(fixtures: Fixtures, circuits: Circuits) -> List<Conflict> {
+  judge.conflicts(fixtures.all().to_list(), circuits.all().to_map())
+}
 
 pub State is saved_state.Stored {
   // A token may be revoked while a request that used it is still on its way.
@@ -35,7 +44,7 @@ pub State is saved_state.Stored {
   }
 
   fn rules(before: State, after: State, edit tx: Tx) {
-    State { circuits, crew } = after  // A new table won't compile until it's listed here.
+    State { circuits, fixtures, crew } = after  // A new table won't compile until it's listed here.
     is_house = access.is_house(tx)
 
     house_sets_limits = circuits.all_changes(before.circuits, (_, _, _) => is_house)
@@ -46,6 +55,17 @@ pub State is saved_state.Stored {
     kept_crew = tx.keeps_rule("only house staff hand out tokens", house_sets_crew)
     proved require kept_crew
 
+    stagehands_read =
+      fixtures.all_changes(before.fixtures, (_, _, _) => tx.role >= access.visitor_rank)
+    kept_reading = tx.keeps_rule("a stagehand changes no fixture", stagehands_read)
+    proved require kept_reading
+
+    // Each change judges the whole sheet, so these two quotas also keep changes quick.
+    tx.guard_rule(
+      "there are at most 10,000 fixtures",
+      fixtures.size() <= 10_000,
+      message: "The sheet can't have more than 10,000 fixtures.",
+    )
     tx.guard_rule(
       "there are at most 10,000 circuits",
       circuits.size() <= 10_000,

@@ -14,6 +14,23 @@ fn add_circuits(edit state: State, count: Int) {
   for number in 0..count { state.circuits.put("{number}", Circuit { limit_watts: 100 }) }
 }
 
+fn light(owner: Str, locked: Bool) -> Fixture {
+  Fixture {
+    model: "PAR",
+    channels: 1,
+    watts: 0,
+    universe: 1,
+    address: 1,
+    circuit: "a1",
+    owner,
+    locked,
+  }
+}
+
+fn add_fixtures(edit state: State, owner: Str, count: Int) {
+  for number in 0..count { state.fixtures.put("{number}", light(owner, false)) }
+}
+
 test "only house staff change circuits" {
   expect is_allowed("house:hal", access.house_rank, state => add_circuits(edit state, 1))
   expect not is_allowed("ann", each(0, 1), state => add_circuits(edit state, 1))
@@ -28,4 +45,18 @@ test "only house staff hand out tokens" {
   member = CrewMember { role: :visitor, token_hash: "abc" }
   expect is_allowed("house:hal", access.house_rank, state => state.crew.put("bo", member))
   expect not is_allowed("ann", each(0, 1), state => state.crew.put("bo", member))
+}
+
+test "a stagehand changes no fixture" {
+  expect is_allowed("ann", access.visitor_rank, state => add_fixtures(edit state, "ann", 1))
+  expect not is_allowed("ann", access.stagehand_rank, state => add_fixtures(edit state, "ann", 1))
+}
+
+test "there are at most 10,000 fixtures" {
+  expect is_allowed("ann", access.visitor_rank, state => add_fixtures(edit state, "ann", 10_000))
+  expect not is_allowed(
+    "ann",
+    access.visitor_rank,
+    state => add_fixtures(edit state, "ann", 10_001),
+  )
 }

@@ -22,3 +22,34 @@ pub fn join(name: Str, role: Str) -> TestClient {
   added = house().post("/crew", json.object().put("name", name).put("role", role).finish())
   as_user(name).with_login(added)
 }
+
+// The JSON for a new fixture, which is a 10-channel, 500 W spot in universe 1 unless told
+// otherwise.
+pub fn spot(
+  name: Str,
+  address: Int,
+  circuit: Str = "a1",
+  watts: Int = 500,
+  channels: Int = 10,
+  universe: Int = 1,
+) -> Text {
+  json.object()
+    .put("name", name)
+    .put("model", "Spot")
+    .put("channels", channels)
+    .put("watts", watts)
+    .put("universe", universe)
+    .put("address", address)
+    .put("circuit", circuit)
+    .finish()
+}
+
+// Starts a server with two circuits, "a1" and "a2", of 1,000 W each.
+pub fn with_circuits(scene: fn()) {
+  with_server(() => {
+    for circuit in ["a1", "a2"] { expect set_limit(circuit, 1000).status() == 201 }
+    scene()
+  })
+}
+
+pub fn sheet_text() -> Text { house().get("/sheet").body }

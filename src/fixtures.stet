@@ -1,0 +1,79 @@
+// The routes that read the sheet and patch fixtures.
+import error
+import json { Json }
+import server/http { Request, Response, SignedIn }
+import server/verbs { Verbs }
+import ./access { Patcher }
+import ./conflict
+import ./plan { Action, NewFixture }
+import ./sheet { Fixture, Name }
+import ./state { State, database }
+
+pub fn add_routes(edit router: http.Router<Text>) {
+  router.read("GET /sheet", show_sheet)
+  router.read("GET /fixtures/:name", show)
+  router.write("POST /fixtures", add)
+}
+
+data FixtureView is Json {
+  name: Text,
+  model: Text,
+  channels: Int,
+  watts: Int,
+  universe: Int,
+  address: Int,
+  last_address: Int,
+  circuit: Text,
+  owner: Text,
+  locked: Bool,
+}
+
+fn view_of(name: Str, fixture: Fixture) -> FixtureView {
+  Fixture { model, channels, watts, universe, address, circuit, owner, locked } = fixture
+  last_address = fixture.last_address()
+  FixtureView {
+    name,
+    model,
+    channels,
+    watts,
+    universe,
+    address,
+    last_address,
+    circuit,
+    owner,
+    locked,
+  }
+}
+
+fn find(current: State, name: Str) -> FixtureView {
+  view_of(name, error.found(current.fixtures.get(name)))
+}
+
+data CircuitView is Json { name: Text, limit_watts: Int, load_watts: Int }
+data SheetView is Json { circuits: List<CircuitView>, fixtures: List<FixtureView> }
+
+// The sheet isn't sent in pages, since a repatch between two could show an address used twice.
+fn show_sheet(_: SignedIn<Text>, request: Request) -> SheetView {
+  database.read(request, current => {
+    entries = sheet.in_address_order(current.fixtures.all().to_list())
+    loads = sheet.loads(entries)
+    SheetView {
+      circuits: current.circuits.all().to_list().map(((name, circuit)) => {
+        CircuitView { name, limit_watts: circuit.limit_watts, load_watts: loads.get(name) else 0 }
+      }),
+      fixtures: entries.map(((name, fixture)) => view_of(name, fixture)),
+    }
+  })
+}
+
+fn show(_: SignedIn<Text>, request: Request, name: Name) -> FixtureView {
+  database.read(request, current => find(current, name))
+}
+
+fn add(patcher: Patcher, request: Request, new: NewFixture) -> Response {
+  database.write(request, patcher.caller, (current, tx) => {
+    found = plan.apply(edit current, tx, plan.of_one(new.name, :add(new)))
+    if not found.is_empty() { return conflict.refusal(found) }
+    http.json_of(201, find(current, new.name))
+  })
+}
