@@ -2,6 +2,8 @@
 import error
 import server/saved_state { Tx }
 import server/verbs
+import ./conflict { Conflict, Named }
+import ./sheet { Fixture }
 
 // The ranks that sign-in gives, which a change sees as `tx.role`.
 pub const stagehand_rank = 0
@@ -32,4 +34,17 @@ pub fn require_house(tx: Tx) {
 
 pub fn require_patcher(tx: Tx) {
   if tx.role < visitor_rank { fail error.forbidden("stagehands can only read") }
+}
+
+// Returns why the caller may not turn `was` into `now`, or none if they may. `was` is none for a
+// fixture that's being added, and `now` for one that's being removed.
+pub fn denial(tx: Tx, name: Str, was: Fixture?, now: Fixture?) -> Conflict? {
+  if is_house(tx) { return none }
+  if was is some(fixture) {
+    if fixture.locked { return :locked(Named { fixture: name }) }
+    if fixture.owner != tx.user_id { return :not_yours(Named { fixture: name }) }
+  }
+
+  if now is some(fixture) and fixture.locked { return :may_not_lock(Named { fixture: name }) }
+  none
 }

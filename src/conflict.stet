@@ -8,6 +8,10 @@ pub type Conflict =
   | overload(Overload)
   | unknown_circuit(UnknownCircuit)
   | name_taken(Named)
+  | unknown_fixture(Named)
+  | locked(Named)
+  | not_yours(Named)
+  | may_not_lock(Named)
 
 pub Conflict is Json { tag = :member("kind") }
 
@@ -24,6 +28,8 @@ pub data Named { fixture: Text }
 data Refusal is Json { error: Text, message: Text, conflicts: List<Conflict> }
 
 pub fn refusal(take conflicts: List<Conflict>) -> Response {
-  body = Refusal { error: "conflict", message: "nothing was changed", conflicts }
-  http.json(409, json.encode(body))
+  is_forbidden = conflicts.any(it => it is :locked(_) | :not_yours(_) | :may_not_lock(_))
+  code = if is_forbidden { "forbidden" } else { "conflict" }
+  body = Refusal { error: code, message: "nothing was changed", conflicts }
+  http.json(if is_forbidden { 403 } else { 409 }, json.encode(body))
 }

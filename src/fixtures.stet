@@ -5,7 +5,7 @@ import server/http { Request, Response, SignedIn }
 import server/verbs { Verbs }
 import ./access { Patcher }
 import ./conflict
-import ./plan { Action, NewFixture }
+import ./plan { Action, Edits, NewFixture }
 import ./sheet { Fixture, Name }
 import ./state { State, database }
 
@@ -13,6 +13,8 @@ pub fn add_routes(edit router: http.Router<Text>) {
   router.read("GET /sheet", show_sheet)
   router.read("GET /fixtures/:name", show)
   router.write("POST /fixtures", add)
+  router.write("PATCH /fixtures/:name", change)
+  router.write("DELETE /fixtures/:name", remove)
 }
 
 data FixtureView is Json {
@@ -75,5 +77,23 @@ fn add(patcher: Patcher, request: Request, new: NewFixture) -> Response {
     found = plan.apply(edit current, tx, plan.of_one(new.name, :add(new)))
     if not found.is_empty() { return conflict.refusal(found) }
     http.json_of(201, find(current, new.name))
+  })
+}
+
+fn change(patcher: Patcher, request: Request, name: Name, edits: Edits) -> Response {
+  database.write(request, patcher.caller, (current, tx) => {
+    if not current.fixtures.has(name) { fail error.not_found() }
+    found = plan.apply(edit current, tx, plan.of_one(name, :change(edits)))
+    if not found.is_empty() { return conflict.refusal(found) }
+    http.json_of(200, find(current, name))
+  })
+}
+
+fn remove(patcher: Patcher, request: Request, name: Name) -> Response {
+  database.write(request, patcher.caller, (current, tx) => {
+    if not current.fixtures.has(name) { fail error.not_found() }
+    found = plan.apply(edit current, tx, plan.of_one(name, :remove))
+    if not found.is_empty() { return conflict.refusal(found) }
+    http.empty(204)
   })
 }

@@ -1,4 +1,4 @@
-import server/scenarios { anonymous }
+import server/scenarios { Reply, anonymous }
 import ./venue { house, join, sheet_text, spot, with_circuits }
 
 with scenarios
@@ -67,4 +67,65 @@ test "a number that's out of range is a bad request" {
   ]
 
   with_circuits(() => for body in bodies { expect house().post("/fixtures", body).status() == 400 })
+}
+
+test "a change keeps the fields that it leaves out, and a removal frees the addresses" {
+  with_circuits(() => {
+    ann = join("ann", "visitor")
+    _ = ann.post("/fixtures", spot("a", 1))
+
+    // The fixture's old addresses aren't in its way.
+    moved = ann.patch("/fixtures/a", `{"address":5,"circuit":"a2"}`)
+    expect moved.body
+      == `{"name":"a","model":"Spot","channels":10,"watts":500,"universe":1,`
+        + `"address":5,"last_address":14,"circuit":"a2","owner":"ann","locked":false}`
+    retyped = ann.patch("/fixtures/a", `{"model":"Wash","channels":3,"watts":90,"universe":2}`)
+    expect retyped.body
+      == `{"name":"a","model":"Wash","channels":3,"watts":90,"universe":2,`
+        + `"address":5,"last_address":7,"circuit":"a2","owner":"ann","locked":false}`
+
+    expect ann.patch("/fixtures/a", `{"channels":509}`).text_at("conflicts.0.kind") == "past_end"
+    expect ann.patch("/fixtures/a", each(`{"owner":"bo"}`, `{"address":null}`)).status() == 400
+
+    expect ann.post("/fixtures", spot("b", 5, universe: 2)).status() == 409
+    expect ann.delete("/fixtures/a").status() == 204
+    expect ann.post("/fixtures", spot("b", 5, universe: 2)).status() == 201
+    expect ann.delete("/fixtures/a").status() == 404
+      and ann.patch("/fixtures/a", `{}`).status() == 404
+  })
+}
+
+fn is_forbidden(reply: Reply, kind: Str) -> Bool {
+  reply.status() == 403 and reply.text_at("conflicts.0.kind") == kind
+}
+
+test "a lock holds even against the fixture's owner, until house staff lift it" {
+  with_circuits(() => {
+    ann = join("ann", "visitor")
+    _ = ann.post("/fixtures", spot("a", 1))
+    expect is_forbidden(ann.patch("/fixtures/a", `{"locked":true}`), "may_not_lock")
+    expect house().patch("/fixtures/a", `{"locked":true}`).json_at("locked") == "true"
+
+    before = sheet_text()
+    expect is_forbidden(ann.patch("/fixtures/a", `{"address":50}`), "locked")
+    expect is_forbidden(ann.patch("/fixtures/a", `{"locked":false}`), "locked")
+    expect is_forbidden(ann.delete("/fixtures/a"), "locked")
+    expect ann.post("/fixtures", spot("a", 50)).text_at("conflicts.0.kind") == "name_taken"
+    expect sheet_text() == before
+
+    expect house().patch("/fixtures/a", `{"address":50}`).json_at("locked") == "true"
+    expect house().patch("/fixtures/a", `{"locked":false}`).text_at("owner") == "ann"
+    expect ann.delete("/fixtures/a").status() == 204
+  })
+}
+
+test "a visitor can't touch anyone else's fixture, even if they share a name with house staff" {
+  with_circuits(() => {
+    owner = if each(true, false) { house() } else { join("ann", "visitor") }
+    _ = owner.post("/fixtures", spot("a", 1))
+    hal = join("hal", "visitor")
+    expect is_forbidden(hal.patch("/fixtures/a", `{"address":50}`), "not_yours")
+    expect is_forbidden(hal.delete("/fixtures/a"), "not_yours")
+    expect house().delete("/fixtures/a").status() == 204
+  })
 }

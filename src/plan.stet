@@ -15,9 +15,23 @@ pub data NewFixture is Json {
   universe: Universe,
   address: Address,
   circuit: Name,
+  locked: Bool = false,
 }
 
-pub type Action = add(NewFixture)
+// A field that's left out stays as it is. The owner isn't here, so it never changes.
+pub data Edits {
+  model: Model? = none,
+  channels: ChannelCount? = none,
+  watts: Watts? = none,
+  universe: Universe? = none,
+  address: Address? = none,
+  circuit: Name? = none,
+  locked: Bool? = none,
+}
+
+pub Edits is Json { null_is_none = false }
+
+pub type Action = add(NewFixture) | change(Edits) | remove
 
 // What to do with each fixture, by its name.
 pub type Plan = Map<Text, Action>
@@ -37,11 +51,20 @@ pub fn apply(edit current: State, tx: Tx, plan: Plan) -> List<Conflict> {
   found
 }
 
+// A step that the caller may not take still goes into the draft. Otherwise a swap with a locked
+// fixture would also be blamed for an overlap that it wouldn't cause.
 fn take_step(edit draft: Fixtures, tx: Tx, name: Str, action: Action) -> Conflict? {
-  :add(new) = action
-  if draft.has(name) { return :name_taken(Named { fixture: name }) }
-  draft.insert(name, new.owned_by(tx.user_id))
-  none
+  was = draft.get(name)
+  now: Fixture? = match (action, was) {
+    (:add(new), none) => new.owned_by(tx.user_id)
+    (:change(edits), some(fixture)) => edits.applied_to(fixture)
+    (:remove, some(_)) => none
+    (:add(_), some(_)) => return :name_taken(Named { fixture: name })
+    (:change(_) | :remove, none) => return :unknown_fixture(Named { fixture: name })
+  }
+
+  if now is some(fixture) { draft.put(name, fixture) } else { draft.remove(name) }
+  access.denial(tx, name, was, now)
 }
 
 fn NewFixture.owned_by(self, owner: Str) -> Fixture {
@@ -53,6 +76,19 @@ fn NewFixture.owned_by(self, owner: Str) -> Fixture {
     address: @address,
     circuit: @circuit,
     owner,
-    locked: false,
+    locked: @locked,
+  }
+}
+
+fn Edits.applied_to(self, fixture: Fixture) -> Fixture {
+  Fixture {
+    model: @model else fixture.model,
+    channels: @channels else fixture.channels,
+    watts: @watts else fixture.watts,
+    universe: @universe else fixture.universe,
+    address: @address else fixture.address,
+    circuit: @circuit else fixture.circuit,
+    owner: fixture.owner,
+    locked: @locked else fixture.locked,
   }
 }

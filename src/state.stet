@@ -60,6 +60,20 @@ pub State is saved_state.Stored {
     kept_reading = tx.keeps_rule("a stagehand changes no fixture", stagehands_read)
     proved require kept_reading
 
+    // These two look at a fixture both as it was and as it's left, so a visitor can't lock or
+    // unlock one, or give one away.
+    rig_is_untouched = fixtures.all_changes(before.fixtures, (_, was, now) => {
+      is_house or (was?.locked != true and now?.locked != true)
+    })
+
+    kept_rig = tx.keeps_rule("only house staff touch the locked rig", rig_is_untouched)
+    proved require kept_rig
+
+    only_own = fixtures.all_old_rows(before.fixtures, was => is_house or was.owner == tx.user_id)
+      and fixtures.all_new_values(before.fixtures, now => now.owner, owner => owner == tx.user_id)
+    kept_only_own = tx.keeps_rule("a visitor changes only their own fixtures", only_own)
+    proved require kept_only_own
+
     // Each change judges the whole sheet, so these two quotas also keep changes quick.
     tx.guard_rule(
       "there are at most 10,000 fixtures",

@@ -1,9 +1,12 @@
 // These tests break each rule in `State.rules` on purpose. The routes never do, so nothing else
 // would notice if a rule were weakened or removed.
 
-// Returns whether the rules let this caller make this edit.
+// Returns whether the rules let this caller make this edit, on a sheet where Ann has one fixture
+// that's locked, "rig", and one that isn't, "spare".
 fn is_allowed(id: Str, rank: Int, make_edit: fn(edit State)) -> Bool {
-  before = State {}
+  var before = State {}
+  before.fixtures.put("rig", light("ann", true))
+  before.fixtures.put("spare", light("ann", false))
   var after = copy before, tx = saved_state.fake_tx(id, Moment.epoch(), rank)
   make_edit(edit after)
   saved_state.run_rules(before, after, edit tx)
@@ -53,10 +56,30 @@ test "a stagehand changes no fixture" {
 }
 
 test "there are at most 10,000 fixtures" {
-  expect is_allowed("ann", access.visitor_rank, state => add_fixtures(edit state, "ann", 10_000))
-  expect not is_allowed(
-    "ann",
-    access.visitor_rank,
-    state => add_fixtures(edit state, "ann", 10_001),
+  expect is_allowed("ann", access.visitor_rank, state => add_fixtures(edit state, "ann", 9_998))
+  expect not is_allowed("ann", access.visitor_rank, state => add_fixtures(edit state, "ann", 9_999))
+}
+
+test "only house staff touch the locked rig" {
+  (name, row) = each(
+    ("rig", some(Fixture { ..light("ann", true), address: 2 })),
+    ("rig", some(light("ann", false))),
+    ("rig", none),
+    ("spare", some(light("ann", true))),
   )
+
+  expect is_allowed("house:hal", access.house_rank, state => set_row(edit state, name, row))
+  expect not is_allowed("ann", access.visitor_rank, state => set_row(edit state, name, row))
+}
+
+fn set_row(edit state: State, name: Str, row: Fixture?) {
+  if row is some(fixture) { state.fixtures.put(name, fixture) } else { state.fixtures.remove(name) }
+}
+
+test "a visitor changes only their own fixtures" {
+  (rank, bos) = (access.visitor_rank, light("bo", false))
+  expect is_allowed("ann", rank, state => state.fixtures.remove("spare"))
+  expect not is_allowed("bo", rank, state => state.fixtures.remove("spare"))
+  expect not is_allowed(each("ann", "bo"), rank, state => state.fixtures.put("spare", bos))
+  expect not is_allowed("ann", rank, state => state.fixtures.put("new", bos))
 }
