@@ -9,6 +9,7 @@ pub type Conflict =
   | unknown_circuit(UnknownCircuit)
   | name_taken(Named)
   | unknown_fixture(Named)
+  | repeated(Named)
   | locked(Named)
   | not_yours(Named)
   | may_not_lock(Named)

@@ -13,12 +13,14 @@ import ./access
 import ./circuits
 import ./crew
 import ./fixtures
+import ./repatch
 import ./state { database }
 
 fn add_routes(edit router: http.Router<Text>) {
   circuits.add_routes(edit router)
   crew.add_routes(edit router)
   fixtures.add_routes(edit router)
+  repatch.add_routes(edit router)
   router.health("/healthz", () => true)
 }
 
