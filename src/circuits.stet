@@ -1,4 +1,5 @@
 // The routes by which house staff enter circuits and their limits.
+import error
 import json { Json }
 import server/http { Request, Response, Staff }
 import server/verbs { Verbs }
@@ -9,6 +10,7 @@ import ./state { database }
 
 pub fn add_routes(edit router: http.Router<Text>) {
   router.write("PUT /circuits/:name", put_circuit)
+  router.write("DELETE /circuits/:name", remove_circuit)
 }
 
 data Limit is Json { limit_watts: Watts }
@@ -24,5 +26,18 @@ fn put_circuit(caller: Staff<Text>, request: Request, name: Name, limit: Limit) 
     if not found.is_empty() { return conflict.refusal(found) }
     current.circuits = draft
     http.json_of(if is_new { 201 } else { 200 }, LimitView { name, limit_watts: limit.limit_watts })
+  })
+}
+
+fn remove_circuit(caller: Staff<Text>, request: Request, name: Name) -> Response {
+  database.write(request, caller, (current, tx) => {
+    access.require_house(tx)
+    if not current.circuits.has(name) { fail error.not_found() }
+    var draft = copy current.circuits
+    draft.remove(name)
+    found = state.conflicts(current.fixtures, draft)
+    if not found.is_empty() { return conflict.refusal(found) }
+    current.circuits = draft
+    http.empty(204)
   })
 }

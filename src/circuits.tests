@@ -1,5 +1,5 @@
 import server/scenarios { anonymous, stored_rows }
-import ./venue { house, set_limit, spot, with_circuits, with_server }
+import ./venue { house, join, set_limit, spot, with_circuits, with_server }
 
 with scenarios
 
@@ -32,5 +32,18 @@ test "a limit can't be lowered below the circuit's load" {
       == `[{"kind":"overload","circuit":"a1","limit_watts":499,"load_watts":500,"fixtures":["foh"]}]`
     expect house().get("/sheet").int_at("circuits.0.limit_watts") == 1000
     expect set_limit("a1", 500).status() == 200
+  })
+}
+
+test "house staff can remove a circuit once nothing is on it" {
+  with_circuits(() => {
+    expect house().post("/fixtures", spot("foh", 1)).status() == 201
+    expect house().delete("/circuits/a1").json_at("conflicts")
+      == `[{"kind":"unknown_circuit","fixture":"foh","circuit":"a1"}]`
+    expect house().patch("/fixtures/foh", `{"circuit":"a2"}`).status() == 200
+    expect join("ann", "visitor").delete("/circuits/a1").status() == 403
+    expect house().delete("/circuits/a1").status() == 204
+    expect house().delete("/circuits/a1").status() == 404
+    expect house().get("/sheet").int_at("circuits.size") == 1
   })
 }
