@@ -1,0 +1,167 @@
+// Tests of the whole server: people who save at once, crashes, and who may use each route.
+import json
+import tasks
+import server/access_test { Customer }
+import server/request_search
+import server/scenarios { Reply, TestClient, power_loss, start, wait }
+import ./venue { house, join, set_limit, sheet_text, spot, with_circuits }
+
+with scenarios
+
+// With `only: []` there are no faults, and just the order of the server's tasks changes.
+test "when three people want the same address or the last watts at once, just one gets them" {
+  bodies = each(
+    [spot("a", 1, watts: 1), spot("b", 5, watts: 1), spot("c", 10, watts: 1)],
+    [spot("a", 1, watts: 600), spot("b", 11, watts: 600), spot("c", 21, watts: 600)],
+  )
+
+  with_circuits(() => {
+    people = [join("ann", "visitor"), join("bo", "visitor"), house()]
+    statuses = simulate(only: [], () => {
+      tasks.map_index(3, i => people[i].post("/fixtures", bodies[i]).status())
+    })
+
+    expect statuses.sorted() == [201, 409, 409]
+    expect house().get("/sheet").int_at("fixtures.size") == 1
+  })
+}
+
+test "a limit that's lowered while a fixture is added never leaves an overload" {
+  with_circuits(() => {
+    ann = join("ann", "visitor")
+    statuses = simulate(
+      only: [],
+      () => tasks.all(
+        () => ann.post("/fixtures", spot("a", 1)).status(),
+        () => set_limit("a1", 100).status(),
+      ),
+    )
+
+    expect statuses is (201, 409) | (409, 200)
+  })
+}
+
+test "a fixture stays where it was when it was locked, even if its owner is moving it" {
+  with_circuits(() => {
+    ann = join("ann", "visitor")
+    _ = ann.post("/fixtures", spot("a", 1))
+    (moved, locked) = simulate(
+      only: [],
+      () => tasks.all(
+        () => ann.patch("/fixtures/a", `{"address":50}`),
+        () => house().patch("/fixtures/a", `{"locked":true}`),
+      ),
+    )
+
+    expect (moved.status(), locked.int_at("address")) is (200, 50) | (403, 1)
+    expect ann.get("/fixtures/a").body == locked.body
+  })
+}
+
+test "a request that's still on its way when its token is revoked saves nothing" {
+  // `State.check_caller` refuses the first. After 3 s the library checks the token again itself,
+  // and doesn't start the handler.
+  (delay, status) = each((2s, 401), (4s, 503))
+  with_circuits(() => {
+    ann = join("ann", "visitor").with_slow_body(delay)
+    (late, _) = tasks.all(
+      () => ann.post("/fixtures", spot("a", 1)),
+      () => {
+        wait(delay / 2)
+        house().delete("/crew/ann/token")
+      },
+    )
+
+    expect late.status() == status and house().get("/fixtures/a").status() == 404
+  })
+}
+
+fn add_three(client: TestClient) {
+  added = [spot("a", 1), spot("b", 11), spot("c", 21, "a2")]
+  expect client.post("/repatch", `{"add":[` + added.join(",") + "]}").status() == 200
+}
+
+fn swap_and_strike(client: TestClient) -> Reply {
+  body = `{"change":[{"name":"a","address":11},{"name":"b","address":1}],"remove":["c"]}`
+  client.with_header("idempotency-key", "k").post("/repatch", body)
+}
+
+test "a reader sees all of a repatch or none of it" {
+  with_circuits(() => {
+    (ann, sam) = (join("ann", "visitor"), join("sam", "stagehand"))
+    add_three(ann)
+    before = sheet_text()
+    (_, seen) =
+      simulate(only: [], () => tasks.all(() => swap_and_strike(ann), () => sam.get("/sheet")))
+    expect seen.body == before or seen.body == sheet_text()
+  })
+}
+
+// This runs with a crash, a power loss, a full disk or a failed sync at each write in turn.
+test "whatever fails, a repatch is saved whole or not at all, and is kept once it's acknowledged" {
+  with_circuits(() => {
+    ann = join("ann", "visitor")
+    add_three(ann)
+    before = sheet_text()
+    reply = simulate(() => swap_and_strike(ann))
+    survived = sheet_text()
+
+    // A client that got no reply can't tell what happened, so it tries again with the same key.
+    expect swap_and_strike(ann).status() == 200
+    power_loss()
+    start([])
+    after = ann.get("/sheet")
+    expect after.int_at("fixtures.size") == 2 and after.text_at("fixtures.0.name") == "b"
+    expect survived == after.body or (survived == before and reply.end is not :status(200))
+  })
+}
+
+test "a visitor who shares a name with house staff doesn't share their idempotency keys" {
+  with_circuits(() => {
+    (staff, visitor) = (house(), join("hal", "visitor"))
+    for (client, status) in [(staff, 201), (visitor, 409)] {
+      expect client.with_header("idempotency-key", "k").post("/fixtures", spot("a", 1)).status()
+        == status
+    }
+  })
+}
+
+// The next two tests find each route by themselves, including any that's added later. Everyone
+// shares one sheet, so a "customer" is just a tour, with a universe of its own.
+fn set_up_tour(name: Str) -> Customer {
+  universe = access_test.names.find_where(each => each == name) else panic("it's one of the names")
+  (visitor, stagehand) = (join(name, "visitor"), join("{name}-hand", "stagehand"))
+  leaver = join("{name}-left", "visitor")
+  expect house().delete("/crew/{name}-left/token").status() == 204
+  expect set_limit(name, 1000).status() == 201 and set_limit("{name}-spare", 0).status() == 201
+
+  expect visitor.post("/fixtures", spot("{name}-1", 1, name, universe: universe)).status() == 201
+  expect visitor.patch("/fixtures/{name}-1", `{"address":2}`).status() == 200
+  added = `{"add":[` + spot("{name}-2", 21, name, universe: universe) + "]}"
+  expect visitor.post("/repatch", added).status() == 200
+  _ = visitor.post("/fixtures", spot("{name}-3", 41, name, watts: 0, universe: universe))
+  moved = json.object().put("name", "{name}-1").put("address", 41).finish()
+  expect visitor.post("/repatch", "\{\"change\":[{moved}],\"remove\":[\"{name}-3\"]}").status()
+    == 200
+  expect house().patch("/fixtures/{name}-2", `{"locked":true}`).status() == 200
+
+  Customer {
+    people: [house(), visitor, stagehand],
+    refused: [
+      (visitor, "/crew/*"),
+      (visitor, "/circuits/*"),
+      (stagehand, "/crew/*"),
+      (stagehand, "POST PUT PATCH DELETE /*"),
+      (leaver, "/* except /healthz"),
+    ],
+  }
+}
+
+test "each route refuses the roles that may not use it" {
+  set_time_limit(5m)
+  access_test.run(with_circuits, set_up_tour, [:shared("/*")])
+}
+
+test "no sequence of requests breaks a rule or gets a 500" (seed: request_search.Seed) {
+  request_search.run(with_circuits, seed, set_up_tour)
+}
