@@ -144,6 +144,8 @@ fn set_up_tour(name: Str) -> Customer {
   expect visitor.post("/repatch", "\{\"change\":[{moved}],\"remove\":[\"{name}-3\"]}").status()
     == 200
   expect house().patch("/fixtures/{name}-2", `{"locked":true}`).status() == 200
+  rig = spot("{name}-rig", 61, name, watts: 0, universe: universe).replace("}", `,"locked":true}`)
+  expect house().post("/fixtures", rig).status() == 201
 
   Customer {
     people: [house(), visitor, stagehand],

@@ -1,0 +1,144 @@
+// Takes the built server to its limits, with real sockets and files: a full sheet with the longest
+// names, the largest repatches, a crowd that saves at once, and a kill.
+import exec
+import json { Json }
+import settings
+import tasks
+import web
+
+const house_token: Literal = "a-token-for-the-house-staff"
+const fixture_count = 10_000
+const circuit_count = 10_000
+
+data Move is Json { name: Text, universe: Int, address: Int }
+data Repatch is Json { add: List<Fixture> = [], change: List<Move> = [], remove: List<Text> = [] }
+data Refusal is Json { conflicts: List<json.RawJson> }
+data Sheet is Json { fixtures: List<Fixture> }
+
+data Fixture is Json {
+  name: Text,
+  model: Text,
+  channels: Int,
+  watts: Int,
+  universe: Int,
+  address: Int,
+  circuit: Text,
+}
+
+fn long_name(number: Int) -> Text { number.zero_pad(64) }
+
+// These fill their universes with no gaps, and their circuits to the last watt.
+fn fixture(number: Int) -> Fixture {
+  Fixture {
+    name: long_name(number),
+    model: "💡".repeat(100),
+    channels: 4,
+    watts: 100,
+    universe: number / 128,
+    address: number % 128 * 4 + 1,
+    circuit: long_name(number % circuit_count),
+  }
+}
+
+fn move(number: Int, place_of: Int) -> Move {
+  place = fixture(place_of)
+  Move { name: long_name(number), universe: place.universe, address: place.address }
+}
+
+fn start() -> exec.Child {
+  program = settings.program("PROGRAM") else panic("PROGRAM isn't set")
+  options = exec.Start {
+    output: :pipe,
+    error: :discard,
+    settings: [exec.EnvVar { name: "HOUSE_TOKENS", value: "hal:{house_token}" }],
+    overrides: exec.any_environment(),
+  }
+
+  :started(server) = exec.start(program, options) else panic("the server didn't start")
+  if Exec.stream(server, :output)?.next() is none { panic("the server didn't start") }
+  server
+}
+
+fn send(api: web.Client, method: Str, path: Url, body: Str) -> web.Response {
+  request = web.Request { method, body: :bytes("application/json", body.bytes) }
+  :response(response) = api.send(path, request) else panic("{method} got no response")
+  response
+}
+
+// Returns the response's body, once it's seen to have this status.
+fn repatch(api: web.Client, what: Str, asked: Repatch, status: Int) -> List<u8> {
+  (body, began) = (json.encode(asked), Clock.monotonic())
+  response = send(api, "POST", "/repatch", body)
+  Console.print("{what}: {response.status} in {(Clock.monotonic() - began).ms()} ms")
+  if response.status != status { panic("{what} got {response.status}") }
+  response.body
+}
+
+fn fill(api: web.Client) {
+  limit = json.object().put("limit_watts", 100 * fixture_count / circuit_count).finish()
+  for number in 0..circuit_count {
+    if send(api, "PUT", "/circuits/{long_name(number)}", limit).status != 201 {
+      panic("a circuit was refused")
+    }
+  }
+
+  _ = repatch(
+    api,
+    "a full sheet",
+    Repatch { add: List.filled_by(fixture_count, number => fixture(number)) },
+    200,
+  )
+  _ = repatch(
+    api,
+    "one too many",
+    Repatch { add: [Fixture { ..fixture(fixture_count), watts: 0 }] },
+    409,
+  )
+}
+
+fn try_largest_repatches(api: web.Client) {
+  pile = List.filled_by(fixture_count, number => move(number, 0))
+  refusal = json.decode<Refusal>(repatch(api, "all on one address", Repatch { change: pile }, 409))
+  if refusal.conflicts.size != fixture_count - 1 { panic("some of the pile weren't named") }
+
+  replacement = Repatch {
+    add: List.filled_by(fixture_count, number => Fixture {
+      ..fixture(number),
+      name: "new-{number}",
+    }),
+    remove: List.filled_by(fixture_count, number => long_name(number)),
+  }
+
+  _ = repatch(api, "twice the load", Repatch { add: replacement.add }, 409)
+  reversal = List.filled_by(fixture_count, number => move(number, fixture_count - 1 - number))
+  _ = repatch(api, "the sheet reversed", Repatch { change: reversal }, 200)
+  _ = repatch(api, "the sheet replaced", replacement, 200)
+}
+
+fn race_for_one_address(api: web.Client) {
+  began = Clock.monotonic()
+  statuses = tasks.map_index(32, number => {
+    send(api, "PATCH", "/fixtures/new-{number}", `{"universe":900,"address":1}`).status
+  })
+
+  Console.print("32 moves at once: {(Clock.monotonic() - began).ms()} ms")
+  if statuses.count(it => it == 200) != 1 or statuses.count(it => it == 409) != 31 {
+    panic("the race didn't have just one winner")
+  }
+}
+
+fn main() {
+  url = settings.url("URL") else panic("URL isn't set")
+  api = web.Client { site: web.site(url), auth: web.bearer_from_secret(house_token, url) }
+  var server = start()
+  fill(api)
+  try_largest_repatches(api)
+  race_for_one_address(api)
+
+  saved = api.get_json<Sheet>("/sheet")
+  if saved.fixtures.size != fixture_count { panic("the sheet isn't full") }
+  _ = exec.stop(server, :kill, 0s)
+  server = start()
+  if api.get_json<Sheet>("/sheet") != saved { panic("the sheet didn't survive a kill") }
+  if exec.stop(server, :term, 10s) is not :exited(0) { panic("the server didn't stop cleanly") }
+}
