@@ -1,11 +1,44 @@
 // Decides whether a whole sheet is safe. It doesn't know what changed or in which order, so a
 // repatch can only be judged by the sheet that it would leave behind.
 import ./conflict { Conflict, Overlap, Overload, PastEnd, UnknownCircuit }
-import ./sheet { Circuit, Entry, universe_size }
+import ./sheet { Circuit, Entry, Fixture, universe_size }
+
+// The claims' terms. They share no helper or constant with the code that they judge.
+pub spec fn are_apart(a: Fixture, b: Fixture) -> Bool {
+  a.universe != b.universe
+    or a.address + a.channels <= b.address
+    or b.address + b.channels <= a.address
+}
+
+spec fn are_all_apart(fixtures: [Entry]) -> Bool {
+  every i in 0..fixtures.size {
+    every j in 0..i { are_apart(fixtures[j].1, fixtures[i].1) }
+  }
+}
+
+spec fn all_fit(fixtures: [Entry]) -> Bool {
+  every (_, fixture) in fixtures { fixture.address + fixture.channels - 1 <= 512 }
+}
+
+spec fn all_have_circuits(fixtures: [Entry], circuits: Map<Text, Circuit>) -> Bool {
+  every (_, fixture) in fixtures { circuits.has(fixture.circuit) }
+}
+
+spec fn are_within_limits(fixtures: [Entry], circuits: Map<Text, Circuit>) -> Bool {
+  every name, circuit in circuits { sheet.load_on(fixtures, name) <= circuit.limit_watts }
+}
 
 // Returns all that's wrong with the sheet, which is nothing if it's safe.
 pub fn conflicts(fixtures: [Entry], circuits: Map<Text, Circuit>) -> List<Conflict> {
-  overlaps(sheet.in_address_order(fixtures))
+  claim result.is_empty()
+    == (are_all_apart(fixtures)
+      and all_fit(fixtures)
+      and all_have_circuits(fixtures, circuits)
+      and are_within_limits(fixtures, circuits))
+
+  in_order = sheet.in_address_order(fixtures)
+  proof permutation_all_pairs(in_order, fixtures, (a, b) => are_apart(a.1, b.1))
+  overlaps(in_order)
     + spills(fixtures)
     + unknown_circuits(fixtures, circuits)
     + overloads(fixtures, circuits)
@@ -14,8 +47,19 @@ pub fn conflicts(fixtures: [Entry], circuits: Map<Text, Circuit>) -> List<Confli
 // Compares each fixture with the earlier one that reaches furthest into its universe. That names
 // every fixture that shares an address, without listing each pair in a pile of thousands.
 fn overlaps(in_order: [Entry]) -> List<Conflict> {
+  proved require sheet.is_in_address_order(in_order)
+  claim result.is_empty() == are_all_apart(in_order)
+
+  if in_order.is_empty() { return [] }
   var found = List<Conflict>(), furthest = 0
   for at in 1..in_order.size {
+    invariant 0 <= furthest < at
+    invariant if found.is_empty() {
+      furthest == at - 1 and are_all_apart(in_order[..at])
+    } else {
+      not are_all_apart(in_order)
+    }
+
     (name, fixture) = in_order[at]
     (other_name, other) = in_order[furthest]
     is_same_universe = fixture.universe == other.universe
@@ -35,6 +79,8 @@ fn overlaps(in_order: [Entry]) -> List<Conflict> {
 }
 
 fn spills(fixtures: [Entry]) -> List<Conflict> {
+  claim result.is_empty() == all_fit(fixtures)
+
   var found = List<Conflict>()
   for (name, fixture) in fixtures {
     last_address = fixture.last_address()
@@ -47,6 +93,8 @@ fn spills(fixtures: [Entry]) -> List<Conflict> {
 }
 
 fn unknown_circuits(fixtures: [Entry], circuits: Map<Text, Circuit>) -> List<Conflict> {
+  claim result.is_empty() == all_have_circuits(fixtures, circuits)
+
   var found = List<Conflict>()
   for (name, fixture) in fixtures {
     if not circuits.has(fixture.circuit) {
@@ -58,6 +106,8 @@ fn unknown_circuits(fixtures: [Entry], circuits: Map<Text, Circuit>) -> List<Con
 }
 
 fn overloads(fixtures: [Entry], circuits: Map<Text, Circuit>) -> List<Conflict> {
+  claim result.is_empty() == are_within_limits(fixtures, circuits)
+
   loads = sheet.loads(fixtures)
   var names_on = Map<Text, List<Text>>(), found = List<Conflict>()
   for (name, fixture) in fixtures { names_on.get_or_insert(fixture.circuit, []).push(name) }

@@ -41,16 +41,41 @@ pub type Entry = (Text, Fixture)
 // This is past the end of the universe if the fixture doesn't fit there.
 pub fn Fixture.last_address(self) -> Int { @address + @channels - 1 }
 
-// Sorts by universe, and then by address.
+pub spec fn is_in_address_order(fixtures: [Entry]) -> Bool {
+  every i in 0..fixtures.size {
+    every j in 0..i {
+      (earlier, later) = (fixtures[j].1, fixtures[i].1)
+      earlier.universe < later.universe
+        or (earlier.universe == later.universe and earlier.address <= later.address)
+    }
+  }
+}
+
 pub fn in_address_order(fixtures: [Entry]) -> List<Entry> {
+  claim is_permutation(result, fixtures)
+  claim is_in_address_order(result)
+
   var sorted = copy fixtures
   sorted.sort_by_int(((_, fixture)) => fixture.universe * universe_size + fixture.address)
   sorted
 }
 
+pub spec fn load_on(fixtures: [Entry], circuit: Str) -> Int {
+  fixtures.sum(((_, fixture)) => if fixture.circuit == circuit { fixture.watts } else { 0 })
+}
+
 // The watts that each circuit carries. A circuit with no fixtures is left out.
 pub fn loads(fixtures: [Entry]) -> Map<Text, Int> {
+  claim every circuit: Text { (result.get(circuit) else 0) == load_on(fixtures, circuit) }
+
   var totals = Map<Text, Int>()
-  for (_, fixture) in fixtures { totals.get_or_insert(fixture.circuit, 0) += fixture.watts }
+  for at, (_, fixture) in fixtures {
+    invariant every circuit: Text {
+      (totals.get(circuit) else 0) == load_on(fixtures[..at], circuit)
+    }
+
+    totals.get_or_insert(fixture.circuit, 0) += fixture.watts
+  }
+
   totals
 }
