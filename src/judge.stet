@@ -4,19 +4,19 @@ import ./conflict { Conflict, Overlap, Overload, PastEnd, UnknownCircuit }
 import ./sheet { Circuit, Entry, Fixture, universe_size }
 
 // The claims' terms. They share no helper or constant with the code that they judge.
-pub spec fn are_apart(a: Fixture, b: Fixture) -> Bool {
+spec fn are_apart(a: Fixture, b: Fixture) -> Bool {
   a.universe != b.universe
     or a.address + a.channels <= b.address
     or b.address + b.channels <= a.address
 }
 
-spec fn are_all_apart(fixtures: [Entry]) -> Bool {
+pub spec fn are_all_apart(fixtures: [Entry]) -> Bool {
   every i in 0..fixtures.size {
     every j in 0..i { are_apart(fixtures[j].1, fixtures[i].1) }
   }
 }
 
-spec fn all_fit(fixtures: [Entry]) -> Bool {
+pub spec fn all_fit(fixtures: [Entry]) -> Bool {
   every (_, fixture) in fixtures { fixture.address + fixture.channels - 1 <= 512 }
 }
 

@@ -31,8 +31,43 @@ pub State is store.Tables
 
 pub const database = saved_state.Database<State>.new()
 
+// Whether the sheet that these two tables make keeps the first three rules in NOTES.md.
+pub spec fn is_safe(fixtures: Fixtures, circuits: Circuits) -> Bool {
+  judge.are_all_apart(fixtures.entries())
+    and judge.all_fit(fixtures.entries())
+    and (every (_, fixture) in fixtures.entries() { circuits.row(fixture.circuit) is not none })
+    and every name: Text {
+      if circuits.row(name) is some(circuit) {
+        sheet.load_on(fixtures.entries(), name) <= circuit.limit_watts
+      }
+    }
+}
+
+pub proof fn a_new_sheet_is_safe() { claim is_safe(State {}.fixtures, State {}.circuits) }
+
+spec fn uses_address(fixture: Fixture?, universe: Int, address: Int) -> Bool {
+  fixture is some(it) and it.universe == universe and 0 <= address - it.address < it.channels
+}
+
+// What a safe sheet means at the lighting desk: no address controls two fixtures, and no fixture
+// waits for an address that the desk can't send.
+pub proof fn an_address_controls_one_fixture(
+  saved: State,
+  one: Text,
+  other: Text,
+  universe: Int,
+  address: Int,
+) {
+  require is_safe(saved.fixtures, saved.circuits)
+  require uses_address(saved.fixtures.row(one), universe, address)
+  claim 1 <= address <= 512
+  claim if uses_address(saved.fixtures.row(other), universe, address) { one == other }
+}
+
 // Returns all that's wrong with the sheet that these two tables make.
 pub fn conflicts(fixtures: Fixtures, circuits: Circuits) -> List<Conflict> {
+  claim result.is_empty() == is_safe(fixtures, circuits)
+
   judge.conflicts(fixtures.all().to_list(), circuits.all().to_map())
 }
 
@@ -73,6 +108,11 @@ pub State is saved_state.Stored {
       and fixtures.all_new_values(before.fixtures, now => now.owner, owner => owner == tx.user_id)
     kept_only_own = tx.keeps_rule("a visitor changes only their own fixtures", only_own)
     proved require kept_only_own
+
+    // A change that edits the sheet has just judged it, so this is proved and not run again.
+    if not tx.skips_proof {
+      proved require if is_safe(before.fixtures, before.circuits) { is_safe(fixtures, circuits) }
+    }
 
     // Each change judges the whole sheet, so these two quotas also keep changes quick.
     tx.guard_rule(
