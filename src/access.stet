@@ -36,9 +36,16 @@ pub fn require_patcher(tx: Tx) {
   if tx.role < visitor_rank { fail error.forbidden("stagehands can only read") }
 }
 
+pub spec fn may_change(tx: Tx, was: Fixture?, now: Fixture?) -> Bool {
+  is_theirs = was is none or (was?.owner == tx.user_id and was?.locked == false)
+  tx.role == 2 or (is_theirs and now?.locked != true)
+}
+
 // Returns why the caller may not turn `was` into `now`, or none if they may. `was` is none for a
 // fixture that's being added, and `now` for one that's being removed.
 pub fn denial(tx: Tx, name: Str, was: Fixture?, now: Fixture?) -> Conflict? {
+  claim (result is none) == may_change(tx, was, now)
+
   if is_house(tx) { return none }
   if was is some(fixture) {
     if fixture.locked { return :locked(Named { fixture: name }) }

@@ -38,12 +38,92 @@ pub type Plan = Map<Text, Action>
 
 pub fn of_one(name: Str, take action: Action) -> Plan { Map.of_pairs([(name, action)]) }
 
+// Whether `now` is what the action asks for, if the fixture was `was`.
+spec fn is_as_asked(action: Action?, caller: Str, was: Fixture?, now: Fixture?) -> Bool {
+  match action {
+    none => now == was
+    some(:remove) => was is not none and now is none
+    some(:add(new)) => was is none
+      and now is some(it)
+      and it.owner == caller
+      and (it.model, it.channels, it.watts) == (new.model, new.channels, new.watts)
+      and (it.universe, it.address, it.circuit) == (new.universe, new.address, new.circuit)
+      and it.locked == new.locked
+    some(:change(edits)) => was is some(before)
+      and now is some(it)
+      and it.owner == before.owner
+      and it.model == (edits.model else before.model)
+      and it.channels == (edits.channels else before.channels)
+      and it.watts == (edits.watts else before.watts)
+      and it.universe == (edits.universe else before.universe)
+      and it.address == (edits.address else before.address)
+      and it.circuit == (edits.circuit else before.circuit)
+      and it.locked == (edits.locked else before.locked)
+  }
+}
+
+spec fn is_fair_step(action: Action?, tx: Tx, was: Fixture?, now: Fixture?) -> Bool {
+  is_as_asked(action, tx.user_id, was, now) and (action is none or access.may_change(tx, was, now))
+}
+
+// Whether the plan turns `before` into `after`, by steps that the caller may take.
+spec fn leads_to(plan: Plan, tx: Tx, before: Fixtures, after: Fixtures) -> Bool {
+  every name: Text {
+    is_fair_step(plan.get(name), tx, before.row(name), after.row(name))
+  }
+}
+
+proof fn same_rows_same_entries(a: Fixtures, b: Fixtures) {
+  require every name: Text { a.row(name) == b.row(name) }
+  claim identical(a.entries(), b.entries())
+
+  prove every entry in a.entries() { b.entries().has(entry) }
+  prove every entry in b.entries() { a.entries().has(entry) }
+
+  same_members_sorted(a.entries(), b.entries(), (one, other) => one.0 < other.0)
+}
+
 // Carries out the whole plan, or changes nothing and returns the conflicts.
 pub fn apply(edit current: State, tx: Tx, plan: Plan) -> List<Conflict> {
+  claim fails == (tx.role < 1)
+  claim if succeeds and result.is_empty() {
+    leads_to(plan, tx, old current.fixtures, current.fixtures)
+  } else {
+    identical(current, old current)
+  }
+
+  // Only the sheet that it would leave behind counts, so a swap is never refused on the way.
+  claim every after: Fixtures {
+    if succeeds
+        and leads_to(plan, tx, old current.fixtures, after)
+        and state.is_safe(after, current.circuits) {
+      result.is_empty()
+    }
+  }
+
   access.require_patcher(tx)
   var draft = copy current.fixtures, found = List<Conflict>()
   for name, action in plan {
+    invariant every other: Text {
+      (asked, was) = (plan.get(other), current.fixtures.row(other))
+      if _rest.has(other) or asked is none {
+        draft.row(other) == was
+      } else {
+        not found.is_empty() or is_fair_step(asked, tx, was, draft.row(other))
+      }
+    }
+
+    invariant every after: Fixtures {
+      if leads_to(plan, tx, current.fixtures, after) { found.is_empty() }
+    }
+
     if take_step(edit draft, tx, name, action) is some(refusal) { found.push(refusal) }
+  }
+
+  prove every after: Fixtures {
+    if leads_to(plan, tx, current.fixtures, after) { identical(after.entries(), draft.entries()) }
+  } by {
+    same_rows_same_entries(after, draft)
   }
 
   found.append(state.conflicts(draft, current.circuits))
@@ -54,6 +134,15 @@ pub fn apply(edit current: State, tx: Tx, plan: Plan) -> List<Conflict> {
 // A step that the caller may not take still goes into the draft. Otherwise a swap with a locked
 // fixture would also be blamed for an overlap that it wouldn't cause.
 fn take_step(edit draft: Fixtures, tx: Tx, name: Str, action: Action) -> Conflict? {
+  claim every other: Text { other == name or draft.row(other) == (old draft).row(other) }
+  claim if result is none {
+    is_fair_step(action, tx, (old draft).row(name), draft.row(name))
+  }
+
+  claim every now: Fixture? {
+    if is_fair_step(action, tx, (old draft).row(name), now) { result is none }
+  }
+
   was = draft.get(name)
   now: Fixture? = match (action, was) {
     (:add(new), none) => new.owned_by(tx.user_id)
