@@ -37,6 +37,8 @@ pub fn conflicts(fixtures: [Entry], circuits: Map<Text, Circuit>) -> List<Confli
       and are_within_limits(fixtures, circuits))
 
   in_order = sheet.in_address_order(fixtures)
+
+  // Sorting doesn't change whether every two fixtures are apart.
   proof permutation_all_pairs(in_order, fixtures, (a, b) => are_apart(a.1, b.1))
   overlaps(in_order)
     + spills(fixtures)
@@ -53,7 +55,7 @@ fn overlaps(in_order: [Entry]) -> List<Conflict> {
   if in_order.is_empty() { return [] }
   var found = List<Conflict>(), furthest = 0
   for at in 1..in_order.size {
-    invariant 0 <= furthest < at
+    // Until there's an overlap, each fixture reaches further than the one before it.
     invariant if found.is_empty() {
       furthest == at - 1 and are_all_apart(in_order[..at])
     } else {

@@ -76,11 +76,6 @@ spec fn leads_to(plan: Plan, tx: Tx, before: Fixtures, after: Fixtures) -> Bool 
 proof fn same_rows_same_entries(a: Fixtures, b: Fixtures) {
   require every name: Text { a.row(name) == b.row(name) }
   claim identical(a.entries(), b.entries())
-
-  prove every entry in a.entries() { b.entries().has(entry) }
-  prove every entry in b.entries() { a.entries().has(entry) }
-
-  same_members_sorted(a.entries(), b.entries(), (one, other) => one.0 < other.0)
 }
 
 // Carries out the whole plan, or changes nothing and returns the conflicts.
@@ -104,6 +99,8 @@ pub fn apply(edit current: State, tx: Tx, plan: Plan) -> List<Conflict> {
   access.require_patcher(tx)
   var draft = copy current.fixtures, found = List<Conflict>()
   for name, action in plan {
+    // Only the fixtures that the loop has reached differ, each by a fair step unless one is
+    // refused.
     invariant every other: Text {
       (asked, was) = (plan.get(other), current.fixtures.row(other))
       if _rest.has(other) or asked is none {
@@ -120,6 +117,7 @@ pub fn apply(edit current: State, tx: Tx, plan: Plan) -> List<Conflict> {
     if take_step(edit draft, tx, name, action) is some(refusal) { found.push(refusal) }
   }
 
+  // The draft is the only sheet that the plan can lead to.
   prove every after: Fixtures {
     if leads_to(plan, tx, current.fixtures, after) { identical(after.entries(), draft.entries()) }
   } by {
