@@ -1,3 +1,91 @@
 # Shared lighting patch sheet
 
-An HTTP service in which a venue's staff and its visiting electricians share one patch sheet.
+An HTTP service in which visiting electricians patch their lights around a venue's locked rig. Each
+fixture has a power circuit and a run of DMX addresses in one universe. A change is saved only if
+the sheet that it leaves has no shared address, nothing past address 512 and no overloaded circuit.
+
+## Running it
+
+    stet build
+    export HOUSE=$(head -c 24 /dev/urandom | base64)
+    HOUSE_TOKENS=hal:$HOUSE tmp/main &
+
+`HOUSE_TOKENS` has a `name:token` pair for each of the house staff, with commas between. It listens
+on `HOST` and `PORT` (127.0.0.1:8080), and saves in the folder `DATA` (data). To serve other
+machines, put it behind a proxy that does TLS, and list its names in `HOSTS`.
+
+House staff enter a circuit, lock a fixture and give a visitor a token:
+
+    call() { curl -s -w '\n' -H "Authorization: Bearer $1" -X $2 127.0.0.1:8080$3 ${4:+--json "$4"}; }
+    call $HOUSE PUT /circuits/a1 '{"limit_watts": 2400}'
+    call $HOUSE POST /fixtures '{"name": "foh-1", "model": "Source Four", "channels": 1,
+      "watts": 750, "universe": 1, "address": 1, "circuit": "a1", "locked": true}'
+    ANN=$(call $HOUSE POST /crew '{"name": "ann", "role": "visitor"}' | sed 's/.*"token":"\(.*\)".*/\1/')
+
+She adds two lights, swaps them, and then tries an address that the rig has:
+
+    call $ANN POST /repatch '{"add": [
+      {"name": "left", "model": "Aura", "channels": 14, "watts": 260, "universe": 1, "address": 101, "circuit": "a1"},
+      {"name": "right", "model": "Aura", "channels": 14, "watts": 260, "universe": 1, "address": 115, "circuit": "a1"}]}'
+    call $ANN POST /repatch '{"change": [{"name": "left", "address": 115}, {"name": "right", "address": 101}]}'
+    call $ANN PATCH /fixtures/left '{"address": 1}'
+
+The last one gets 409:
+
+    {"error":"conflict","message":"nothing was changed","conflicts":[
+      {"kind":"overlap","fixtures":["foh-1","left"],"universe":1,"first_address":1,"last_address":1}]}
+
+## Routes
+
+| Route | Who | What it does |
+|-|-|-|
+| `GET /sheet` | everyone | Lists the circuits with their loads, and the fixtures in address order |
+| `GET /fixtures/:name` | everyone | Shows one fixture |
+| `POST /fixtures` | visitors, house | Adds one, with the fields above. `locked` is optional |
+| `PATCH /fixtures/:name` | visitors, house | Changes the fields that are sent, which may be any but `name` |
+| `DELETE /fixtures/:name` | visitors, house | Removes one |
+| `POST /repatch` | visitors, house | Takes the lists `add`, `change` and `remove` (names), and does all of it or nothing |
+| `PUT /circuits/:name` | house | Adds a circuit, or sets its `limit_watts` |
+| `DELETE /circuits/:name` | house | Removes a circuit that nothing is on |
+| `GET /crew`, `POST /crew` | house | Lists the crew, or adds a `visitor` or a `stagehand` and shows their token once |
+| `POST /crew/:name/token` | house | Gives them a new token, and ends the old one |
+| `DELETE /crew/:name/token` | house | Revokes their token |
+
+Each of these needs a token, and `GET /healthz` doesn't. A visitor may change only their own
+unlocked fixtures, and can't lock one. To retry a write safely, send an `idempotency-key` header.
+
+A change that the sheet refuses has a list of `conflicts`, each with a `kind`:
+
+| Kind | Status | Meaning |
+|-|-|-|
+| `overlap` | 409 | Two fixtures would share these addresses |
+| `past_end` | 409 | A fixture would run past address 512 |
+| `overload` | 409 | A circuit would be over its limit. It lists every fixture that would be on it |
+| `unknown_circuit` | 409 | A fixture would be on a circuit that doesn't exist |
+| `name_taken`, `unknown_fixture` | 409 | A fixture to add is there already, or one to change or remove isn't |
+| `repeated` | 409 | The repatch lists a fixture more than once |
+| `locked`, `not_yours`, `may_not_lock` | 403 | A visitor may not do that. One of these makes the whole reply a 403 |
+
+## What's proved, and what's only tested
+
+**Proved,** taking the store's word for its tables and for saving changes one at a time:
+- Starting from an empty sheet, no route can leave two fixtures sharing an address, a fixture past
+  the end of its universe or on a missing circuit, or a circuit over its limit.
+- A repatch by a visitor or house staff either does just what was asked, and touches no other
+  fixture, or does nothing and gives at least one conflict. It has none if the caller may take each
+  step and the sheet that it leaves is safe, so a swap is never refused for a clash along the way.
+  This is proved of `plan.apply`, which makes every change to a fixture.
+- On every route, only house staff can change circuits, tokens or a locked fixture, or lock one. A
+  visitor can change only their own fixtures, and a stagehand can change nothing. These are also
+  checked on every change.
+
+**Only tested:**
+- That a token signs in the right person with the right role, and stops working once it's revoked.
+- That each route hands `plan.apply` what the request asked for, what the replies show, and that a
+  refusal names the right fixtures. Generated repatches are also compared with a plain model.
+- People saving at once, and that a crash, a power loss or a full disk never loses an acknowledged
+  repatch or leaves half of one.
+- The largest sheet, on the built program. Moving all 10,000 fixtures takes about 0.1 s, and moving
+  one of them about 10 ms.
+
+**Checked at run time:** the ranges of the inputs, and the quotas. NOTES.md lists both.
