@@ -18,6 +18,8 @@
 6. Only house staff set limits, lock fixtures and hand out tokens. A stagehand changes nothing, and
    someone without a token sees nothing.
 7. A change that was acknowledged is never lost.
+8. A fixture's `owner` is whoever added it, and never changes.
+9. A crew member's role is fixed, and their name is never given to anyone else.
 
 ## Other rules
 - The name of a fixture, a circuit or a crew member is 1 to 64 lower-case letters, digits, hyphens
@@ -30,10 +32,10 @@
 - A circuit may be loaded exactly to its limit. Every fixture counts at its full wattage.
 - A sheet holds up to 10,000 fixtures and 10,000 circuits. Going over gets 409, with a message and no
   list of conflicts. A repatch may have 20,000 entries in 8 MiB, and any other body 64 KiB.
-- A fixture's `owner` is whoever added it, and never changes. House staff appear as `house:NAME`.
+- As a fixture's `owner`, house staff appear as `house:NAME`.
 - House staff come only from `HOUSE_TOKENS`, so adding or dropping one takes a restart.
-- A crew member's role is fixed, and their name is never given to anyone else. Their fixtures stay on
-  the sheet when their token is revoked, and are theirs again if they get a new one.
+- A crew member's fixtures stay on the sheet when their token is revoked, and are theirs again if
+  they get a new one.
 - A refusal names every fixture that would share an address. Where three or more share one, it may
   not list every pair of them.
 - A repatch that lists a fixture twice is refused with just those conflicts, and isn't judged further.

@@ -5,7 +5,7 @@ import server/store
 import ./access { CrewRole }
 import ./conflict { Conflict }
 import ./judge
-import ./sheet { Circuit, Fixture }
+import ./sheet { Circuit, Fixture, Name }
 
 pub type Circuits = store.Table<Text, Circuit>
 pub type Fixtures = store.Table<Text, Fixture>
@@ -90,6 +90,26 @@ pub State is saved_state.Stored {
     kept_crew = tx.keeps_rule("only house staff hand out tokens", house_sets_crew)
     proved require kept_crew
 
+    // Fixtures belong to a name, so a name that was freed could pass them to a stranger.
+    crew_stay = crew.all_changes(before.crew, (_, was, now) => was is none or now is not none)
+    kept_names = tx.keeps_rule("a crew member's name is never freed", crew_stay)
+    proved require kept_names
+
+    roles_are_fixed = crew.all_changes(before.crew, (_, was, now) => {
+      was is none or now is none or was?.role == now?.role
+    })
+
+    kept_roles = tx.keeps_rule("a crew member's role never changes", roles_are_fixed)
+    proved require kept_roles
+
+    // House staff's ids have a colon, so a crew member with one could own their fixtures.
+    names_are_plain = crew.all_changes(before.crew, (name, was, _) => {
+      was is not none or Name.of(name) is not none
+    })
+
+    kept_plain = tx.keeps_rule("a crew member can't be named as house staff are", names_are_plain)
+    proved require kept_plain
+
     stagehands_read =
       fixtures.all_changes(before.fixtures, (_, _, _) => tx.role >= access.visitor_rank)
     kept_reading = tx.keeps_rule("a stagehand changes no fixture", stagehands_read)
@@ -108,6 +128,14 @@ pub State is saved_state.Stored {
       and fixtures.all_new_values(before.fixtures, now => now.owner, owner => owner == tx.user_id)
     kept_only_own = tx.keeps_rule("a visitor changes only their own fixtures", only_own)
     proved require kept_only_own
+
+    // The rule above lets house staff make a fixture their own. This one binds them too.
+    owners_are_fixed = fixtures.all_changes(before.fixtures, (_, was, now) => {
+      now is none or now?.owner == (was?.owner else tx.user_id)
+    })
+
+    kept_owners = tx.keeps_rule("a fixture's owner is whoever added it", owners_are_fixed)
+    proved require kept_owners
 
     // A change that edits the sheet has just judged it, so this is proved and not run again.
     if not tx.skips_proof {

@@ -1,10 +1,11 @@
 // These tests break each rule in `State.rules` on purpose. The routes never do, so nothing else
 // would notice if a rule were weakened or removed.
 
-// Returns whether the rules let this caller make this edit, on a sheet where Ann has one fixture
-// that's locked, "rig", and one that isn't, "spare".
+// Returns whether the rules let this caller make this edit, on a sheet where Ann, a visitor, has
+// one fixture that's locked, "rig", and one that isn't, "spare".
 fn is_allowed(id: Str, rank: Int, make_edit: fn(edit State)) -> Bool {
   var before = State {}
+  before.crew.put("ann", CrewMember { role: :visitor, token_hash: "ann's" })
   before.fixtures.put("rig", light("ann", true))
   before.fixtures.put("spare", light("ann", false))
   var after = copy before, tx = saved_state.fake_tx(id, Moment.epoch(), rank)
@@ -50,6 +51,23 @@ test "only house staff hand out tokens" {
   expect not is_allowed("ann", each(0, 1), state => state.crew.put("bo", member))
 }
 
+fn may_house(make_edit: fn(edit State)) -> Bool {
+  is_allowed("house:hal", access.house_rank, make_edit)
+}
+
+test "house staff can replace or revoke a member's token, but can't change their role or drop them" {
+  token_hash = each(some("ann's"), some("new"), none)
+  expect may_house(state => state.crew.put("ann", CrewMember { role: :visitor, token_hash }))
+  expect not may_house(state => state.crew.put("ann", CrewMember { role: :stagehand, token_hash }))
+  expect not may_house(state => state.crew.remove("ann"))
+}
+
+test "a crew member can't be named as house staff are" {
+  member = CrewMember { role: :visitor, token_hash: none }
+  expect may_house(state => state.crew.put("hal", member))
+  expect not may_house(state => state.crew.put("house:hal", member))
+}
+
 test "a stagehand changes no fixture" {
   expect is_allowed("ann", access.visitor_rank, state => add_fixtures(edit state, "ann", 1))
   expect not is_allowed("ann", access.stagehand_rank, state => add_fixtures(edit state, "ann", 1))
@@ -82,4 +100,13 @@ test "a visitor changes only their own fixtures" {
   expect not is_allowed("bo", rank, state => state.fixtures.remove("spare"))
   expect not is_allowed(each("ann", "bo"), rank, state => state.fixtures.put("spare", bos))
   expect not is_allowed("ann", rank, state => state.fixtures.put("new", bos))
+}
+
+test "even house staff can't take over a fixture, give one away or add one for someone else" {
+  expect may_house(state => state.fixtures.put("new", light("house:hal", false)))
+  expect not may_house(state => state.fixtures.put("new", light("ann", false)))
+
+  (name, owner) = (each("rig", "spare"), each("house:hal", "bo"))
+  expect may_house(state => state.fixtures.put(name, Fixture { ..light("ann", true), address: 2 }))
+  expect not may_house(state => state.fixtures.put(name, light(owner, true)))
 }
