@@ -1,15 +1,10 @@
 // Decides whether a whole sheet is safe. It doesn't know what changed or in which order, so a
 // repatch can only be judged by the sheet that it would leave behind.
 import ./conflict { Conflict, Overlap, Overload, PastEnd, UnknownCircuit }
+import ./faults { are_apart }
 import ./sheet { Circuit, Entry, Fixture, universe_size }
 
 // The claims' terms. They share no helper or constant with the code that they judge.
-spec fn are_apart(a: Fixture, b: Fixture) -> Bool {
-  a.universe != b.universe
-    or a.address + a.channels <= b.address
-    or b.address + b.channels <= a.address
-}
-
 pub spec fn are_all_apart(fixtures: [Entry]) -> Bool {
   every i in 0..fixtures.size {
     every j in 0..i { are_apart(fixtures[j].1, fixtures[i].1) }
@@ -30,6 +25,9 @@ spec fn are_within_limits(fixtures: [Entry], circuits: Map<Text, Circuit>) -> Bo
 
 // Returns all that's wrong with the sheet, which is nothing if it's safe.
 pub fn conflicts(fixtures: [Entry], circuits: Map<Text, Circuit>) -> List<Conflict> {
+  proved require faults.have_distinct_names(fixtures)
+  claim every conflict in result { faults.is_true_of(conflict, fixtures, SpecMap.of(circuits)) }
+  claim faults.has_each(result, fixtures, SpecMap.of(circuits))
   claim result.is_empty()
     == (are_all_apart(fixtures)
       and all_fit(fixtures)
@@ -40,6 +38,8 @@ pub fn conflicts(fixtures: [Entry], circuits: Map<Text, Circuit>) -> List<Confli
 
   // Sorting doesn't change whether every two fixtures are apart.
   proof permutation_all_pairs(in_order, fixtures, (a, b) => are_apart(a.1, b.1))
+  proof permutation_all_pairs(in_order, fixtures, (a, b) => a.0 != b.0)
+  proof permutation_has_same_items(in_order, fixtures)
   overlaps(in_order)
     + spills(fixtures)
     + unknown_circuits(fixtures, circuits)
@@ -50,7 +50,13 @@ pub fn conflicts(fixtures: [Entry], circuits: Map<Text, Circuit>) -> List<Confli
 // every fixture that shares an address, without listing each pair in a pile of thousands.
 fn overlaps(in_order: [Entry]) -> List<Conflict> {
   proved require sheet.is_in_address_order(in_order)
+  proved require faults.have_distinct_names(in_order)
   claim result.is_empty() == are_all_apart(in_order)
+  claim every conflict in result {
+    conflict is :overlap(it) and faults.is_true_overlap(it, in_order)
+  }
+
+  claim faults.has_each_overlap(result, in_order)
 
   if in_order.is_empty() { return [] }
   var found = List<Conflict>(), furthest = 0
@@ -60,6 +66,25 @@ fn overlaps(in_order: [Entry]) -> List<Conflict> {
       furthest == at - 1 and are_all_apart(in_order[..at])
     } else {
       not are_all_apart(in_order)
+    }
+
+    invariant 0 <= furthest < at
+    invariant every i in 0..at {
+      (earlier, reach) = (in_order[i].1, in_order[furthest].1)
+      earlier.universe < reach.universe
+        or (earlier.universe == reach.universe and earlier.last_address() <= reach.last_address())
+    }
+
+    invariant every conflict in found {
+      conflict is :overlap(it) and faults.is_true_overlap(it, in_order)
+    }
+
+    invariant every i in 0..at {
+      every j in 0..at {
+        i == j
+          or are_apart(in_order[i].1, in_order[j].1)
+          or faults.is_in_an_overlap(found, in_order[i].0)
+      }
     }
 
     (name, fixture) = in_order[at]
@@ -82,6 +107,11 @@ fn overlaps(in_order: [Entry]) -> List<Conflict> {
 
 fn spills(fixtures: [Entry]) -> List<Conflict> {
   claim result.is_empty() == all_fit(fixtures)
+  claim every conflict in result {
+    conflict is :past_end(it) and faults.is_true_spill(it, fixtures)
+  }
+
+  claim faults.has_each_spill(result, fixtures)
 
   var found = List<Conflict>()
   for (name, fixture) in fixtures {
@@ -96,6 +126,11 @@ fn spills(fixtures: [Entry]) -> List<Conflict> {
 
 fn unknown_circuits(fixtures: [Entry], circuits: Map<Text, Circuit>) -> List<Conflict> {
   claim result.is_empty() == all_have_circuits(fixtures, circuits)
+  claim every conflict in result {
+    conflict is :unknown_circuit(it) and faults.is_true_unknown(it, fixtures, SpecMap.of(circuits))
+  }
+
+  claim faults.has_each_unknown(result, fixtures, SpecMap.of(circuits))
 
   var found = List<Conflict>()
   for (name, fixture) in fixtures {
@@ -109,10 +144,22 @@ fn unknown_circuits(fixtures: [Entry], circuits: Map<Text, Circuit>) -> List<Con
 
 fn overloads(fixtures: [Entry], circuits: Map<Text, Circuit>) -> List<Conflict> {
   claim result.is_empty() == are_within_limits(fixtures, circuits)
+  claim every conflict in result {
+    conflict is :overload(it) and faults.is_true_overload(it, fixtures, SpecMap.of(circuits))
+  }
+
+  claim faults.has_each_overload(result, fixtures, SpecMap.of(circuits))
 
   loads = sheet.loads(fixtures)
   var names_on = Map<Text, List<Text>>(), found = List<Conflict>()
-  for (name, fixture) in fixtures { names_on.get_or_insert(fixture.circuit, []).push(name) }
+  for at, (name, fixture) in fixtures {
+    invariant every circuit: Text {
+      (names_on.get(circuit) else []) == faults.names_on(fixtures[..at], circuit)
+    }
+
+    names_on.get_or_insert(fixture.circuit, []).push(name)
+  }
+
   for circuit, Circuit { limit_watts } in circuits {
     load_watts = loads.get(circuit) else 0
     if load_watts > limit_watts {

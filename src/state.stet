@@ -4,6 +4,7 @@ import server/saved_state { Tx }
 import server/store
 import ./access { CrewRole }
 import ./conflict { Conflict }
+import ./faults
 import ./judge
 import ./sheet { Circuit, Fixture, Name }
 
@@ -67,6 +68,11 @@ pub proof fn an_address_controls_one_fixture(
 // Returns all that's wrong with the sheet that these two tables make.
 pub fn conflicts(fixtures: Fixtures, circuits: Circuits) -> List<Conflict> {
   claim result.is_empty() == is_safe(fixtures, circuits)
+  claim every conflict in result {
+    faults.is_true_of(conflict, fixtures.entries(), circuits.contents())
+  }
+
+  claim faults.has_each(result, fixtures.entries(), circuits.contents())
 
   judge.conflicts(fixtures.all().to_list(), circuits.all().to_map())
 }
