@@ -4,6 +4,7 @@ import json { Json }
 import server/saved_state { Tx }
 import ./access
 import ./conflict { Conflict, Named }
+import ./faults
 import ./sheet { Address, ChannelCount, Fixture, Model, Name, Universe, Watts }
 import ./state { Fixtures, State }
 
@@ -73,6 +74,65 @@ spec fn leads_to(plan: Plan, tx: Tx, before: Fixtures, after: Fixtures) -> Bool 
   }
 }
 
+// Whether this is the conflict that the action on `name` has to get, if the fixture was `was`.
+spec fn is_refusal_of(
+  conflict: Conflict,
+  name: Str,
+  action: Action,
+  tx: Tx,
+  was: Fixture?,
+) -> Bool {
+  is_visitor = tx.role != 2
+  match (conflict, action, was) {
+    (:name_taken(it), :add(_), some(_)) => it.fixture == name
+    (:unknown_fixture(it), :change(_) | :remove, none) => it.fixture == name
+    (:locked(it), :change(_) | :remove, some(fixture)) =>
+      it.fixture == name and is_visitor and fixture.locked
+    (:not_yours(it), :change(_) | :remove, some(fixture)) =>
+      it.fixture == name and is_visitor and not fixture.locked and fixture.owner != tx.user_id
+    (:may_not_lock(it), :add(new), none) => it.fixture == name and is_visitor and new.locked
+    (:may_not_lock(it), :change(edits), some(fixture)) => it.fixture == name
+      and is_visitor
+      and not fixture.locked
+      and fixture.owner == tx.user_id
+      and edits.locked == true
+    else => false
+  }
+}
+
+spec fn refuses_a_step(conflict: Conflict, plan: Plan, tx: Tx, before: Fixtures) -> Bool {
+  any name, action in plan { is_refusal_of(conflict, name, action, tx, before.row(name)) }
+}
+
+// Whether `now` is what the action would leave, whoever asked. Adding a fixture that's there, or
+// changing one that isn't, would leave it as it was.
+spec fn would_leave(action: Action?, caller: Str, was: Fixture?, now: Fixture?) -> Bool {
+  is_possible = (action is some(:add(_))) == (was is none)
+  if is_possible { is_as_asked(action, caller, was, now) } else { now == was }
+}
+
+// Whether `found` has each step that has to be refused, each fault of the sheet that the plan would
+// leave, and nothing else.
+spec fn names_the_conflicts(
+  found: [Conflict],
+  plan: Plan,
+  tx: Tx,
+  before: State,
+  after: Fixtures,
+) -> Bool {
+  (every name: Text {
+    would_leave(plan.get(name), tx.user_id, before.fixtures.row(name), after.row(name))
+  })
+    and (every conflict: Conflict {
+      if refuses_a_step(conflict, plan, tx, before.fixtures) { found.has(conflict) }
+    })
+    and faults.has_each(found, after.entries(), before.circuits.contents())
+    and every conflict in found {
+      refuses_a_step(conflict, plan, tx, before.fixtures)
+        or faults.is_true_of(conflict, after.entries(), before.circuits.contents())
+    }
+}
+
 proof fn same_rows_same_entries(a: Fixtures, b: Fixtures) {
   require every name: Text { a.row(name) == b.row(name) }
   claim identical(a.entries(), b.entries())
@@ -96,6 +156,11 @@ pub fn apply(edit current: State, tx: Tx, plan: Plan) -> List<Conflict> {
     }
   }
 
+  // A refusal names all that's wrong with the plan, and nothing that isn't.
+  claim if succeeds {
+    any after: Fixtures { names_the_conflicts(result, plan, tx, old current, after) }
+  }
+
   access.require_patcher(tx)
   var draft = copy current.fixtures, found = List<Conflict>()
   for name, action in plan {
@@ -114,6 +179,21 @@ pub fn apply(edit current: State, tx: Tx, plan: Plan) -> List<Conflict> {
       if leads_to(plan, tx, current.fixtures, after) { found.is_empty() }
     }
 
+    invariant every other: Text {
+      _rest.has(other)
+        or would_leave(plan.get(other), tx.user_id, current.fixtures.row(other), draft.row(other))
+    }
+
+    invariant every conflict in found { refuses_a_step(conflict, plan, tx, current.fixtures) }
+    invariant every other, asked in plan {
+      every conflict: Conflict {
+        if not _rest.has(other)
+            and is_refusal_of(conflict, other, asked, tx, current.fixtures.row(other)) {
+          found.has(conflict)
+        }
+      }
+    }
+
     if take_step(edit draft, tx, name, action) is some(refusal) { found.push(refusal) }
   }
 
@@ -125,6 +205,7 @@ pub fn apply(edit current: State, tx: Tx, plan: Plan) -> List<Conflict> {
   }
 
   found.append(state.conflicts(draft, current.circuits))
+  prove names_the_conflicts(found, plan, tx, current, draft)
   if found.is_empty() { current.fixtures = draft }
   found
 }
@@ -139,6 +220,11 @@ fn take_step(edit draft: Fixtures, tx: Tx, name: Str, action: Action) -> Conflic
 
   claim every now: Fixture? {
     if is_fair_step(action, tx, (old draft).row(name), now) { result is none }
+  }
+
+  claim would_leave(action, tx.user_id, (old draft).row(name), draft.row(name))
+  claim every conflict: Conflict {
+    (result == conflict) == is_refusal_of(conflict, name, action, tx, (old draft).row(name))
   }
 
   was = draft.get(name)
