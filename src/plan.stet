@@ -37,7 +37,11 @@ pub type Action = add(NewFixture) | change(Edits) | remove
 // What to do with each fixture, by its name.
 pub type Plan = Map<Text, Action>
 
-pub fn of_one(name: Str, take action: Action) -> Plan { Map.of_pairs([(name, action)]) }
+pub fn of_one(name: Str, take action: Action) -> Plan {
+  claim result.size == 1 and result.get(name) == old action
+
+  Map.of_pairs([(name, action)])
+}
 
 // Whether `now` is what the action asks for, if the fixture was `was`.
 spec fn is_as_asked(action: Action?, caller: Str, was: Fixture?, now: Fixture?) -> Bool {

@@ -37,16 +37,53 @@ fn repatch(patcher: Patcher, request: Request, asked: Repatch) -> Response {
   })
 }
 
+spec fn Repatch.times_listed(self, name: Text) -> Int {
+  @add.count(new => new.name == name)
+    + @change.count(change => change.name == name)
+    + @remove.count(each => each == name)
+}
+
+// Whether the plan has every entry that was sent, as it was sent, and no others.
+spec fn Repatch.is_planned_by(self, steps: Plan) -> Bool {
+  (every new in @add { steps.get(new.name) == Action.add(new) })
+    and (every change in @change { steps.get(change.name) == Action.change(change.edits.value) })
+    and (every name in @remove { steps.get(name) == Action.remove })
+    and every name: Text { steps.has(name) == (@times_listed(name) > 0) }
+}
+
 // Also returns a conflict for each fixture that's listed more than once. A repatch has no order, so
 // there would be no telling which of its entries was meant.
 fn Repatch.to_plan(self) -> (Plan, List<Conflict>) {
-  var listed = List<(Text, Action)>()
-  for new in @add { listed.push((new.name, :add(new))) }
-  for change in @change { listed.push((change.name, :change(change.edits.value))) }
-  for name in @remove { listed.push((name, :remove)) }
+  claim if result.1.is_empty() { @is_planned_by(result.0) }
+  claim every conflict in result.1 { conflict is :repeated(_) }
+  claim every name: Text {
+    result.1.has(:repeated(Named { fixture: name })) == (@times_listed(name) > 1)
+  }
+
+  listed = @add.map(new => (new.name, Action.add(new)))
+    + @change.map(change => (change.name, Action.change(change.edits.value)))
+    + @remove.map(name => (name, Action.remove))
+
+  spec entries = listed
+  prove every name: Text {
+    entries.count(entry => entry.0 == name) == @times_listed(name)
+  }
+
+  prove every new in @add { entries.has((new.name, :add(new))) }
+  prove every change in @change { entries.has((change.name, :change(change.edits.value))) }
+  prove every name in @remove { entries.has((name, :remove)) }
 
   var steps = Plan(), repeated = Set<Text>()
-  for (name, action) in take listed {
+  for at, (name, action) in take listed {
+    invariant every other: Text {
+      times = entries[..at].count(entry => entry.0 == other)
+      steps.has(other) == (times > 0) and repeated.has(other) == (times > 1)
+    }
+
+    invariant if repeated.is_empty() {
+      every (other, asked) in entries[..at] { steps.get(other) == asked }
+    }
+
     if steps.has(name) { repeated.add(name) } else { steps[name] = action }
   }
 
