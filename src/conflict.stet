@@ -28,7 +28,22 @@ pub data Named { fixture: Text }
 // This has the same `error` and `message` as every other failure's response.
 data Refusal is Json { error: Text, message: Text, conflicts: List<Conflict> }
 
+// Whether the response lists just these conflicts, with the status that README.md gives them.
+pub spec fn is_refusal(response: Response, conflicts: [Conflict]) -> Bool {
+  is_forbidden = any it in conflicts { it is :locked(_) | :not_yours(_) | :may_not_lock(_) }
+  response.status == (if is_forbidden { 403 } else { 409 })
+    and response.bytes() is some(sent)
+    and any body: Refusal { json.spells(sent, body) and body.conflicts == conflicts }
+}
+
+// Whether the response is a refusal if there are conflicts, and has the status `success` if not.
+pub spec fn reports(response: Response, conflicts: [Conflict], success: Int) -> Bool {
+  if conflicts.is_empty() { response.status == success } else { is_refusal(response, conflicts) }
+}
+
 pub fn refusal(take conflicts: List<Conflict>) -> Response {
+  claim is_refusal(result, old conflicts)
+
   is_forbidden = conflicts.any(it => it is :locked(_) | :not_yours(_) | :may_not_lock(_))
   code = if is_forbidden { "forbidden" } else { "conflict" }
   body = Refusal { error: code, message: "nothing was changed", conflicts }

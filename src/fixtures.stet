@@ -73,7 +73,15 @@ fn show(_: SignedIn<Text>, request: Request, name: Name) -> FixtureView {
 }
 
 fn add(patcher: Patcher, request: Request, new: NewFixture) -> Response {
+  claim before plan.apply(_, _, steps) {
+    steps.size == 1 and steps.get(new.name) == Action.add(new)
+  }
+
   database.write(request, patcher.caller, (current, tx) => {
+    claim if succeeds {
+      last plan.apply returned named and conflict.reports(result, named, 201)
+    }
+
     found = plan.apply(edit current, tx, plan.of_one(new.name, :add(new)))
     if not found.is_empty() { return conflict.refusal(found) }
     http.json_of(201, find(current, new.name))
@@ -81,7 +89,15 @@ fn add(patcher: Patcher, request: Request, new: NewFixture) -> Response {
 }
 
 fn change(patcher: Patcher, request: Request, name: Name, edits: Edits) -> Response {
+  claim before plan.apply(_, _, steps) {
+    steps.size == 1 and steps.get(name) == Action.change(edits)
+  }
+
   database.write(request, patcher.caller, (current, tx) => {
+    claim if succeeds {
+      last plan.apply returned named and conflict.reports(result, named, 200)
+    }
+
     if not current.fixtures.has(name) { fail error.not_found() }
     found = plan.apply(edit current, tx, plan.of_one(name, :change(edits)))
     if not found.is_empty() { return conflict.refusal(found) }
@@ -90,7 +106,13 @@ fn change(patcher: Patcher, request: Request, name: Name, edits: Edits) -> Respo
 }
 
 fn remove(patcher: Patcher, request: Request, name: Name) -> Response {
+  claim before plan.apply(_, _, steps) { steps.size == 1 and steps.get(name) == Action.remove }
+
   database.write(request, patcher.caller, (current, tx) => {
+    claim if succeeds {
+      last plan.apply returned named and conflict.reports(result, named, 204)
+    }
+
     if not current.fixtures.has(name) { fail error.not_found() }
     found = plan.apply(edit current, tx, plan.of_one(name, :remove))
     if not found.is_empty() { return conflict.refusal(found) }

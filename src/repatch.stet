@@ -27,10 +27,19 @@ data Repatch is Json {
 data Counts is Json { added: Int, changed: Int, removed: Int }
 
 fn repatch(patcher: Patcher, request: Request, asked: Repatch) -> Response {
+  claim before plan.apply(_, _, planned) { asked.is_planned_by(planned) }
+  claim if succeeds and asked.to_plan().1 is [_, ..] {
+    conflict.is_refusal(result, asked.to_plan().1)
+  }
+
   (steps, repeats) = asked.to_plan()
   if not repeats.is_empty() { return conflict.refusal(repeats) }
   counts = Counts { added: asked.add.size, changed: asked.change.size, removed: asked.remove.size }
   database.write(request, patcher.caller, (current, tx) => {
+    claim if succeeds {
+      last plan.apply returned named and conflict.reports(result, named, 200)
+    }
+
     found = plan.apply(edit current, tx, steps)
     if not found.is_empty() { return conflict.refusal(found) }
     http.json_of(200, counts)
