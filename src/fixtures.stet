@@ -7,7 +7,7 @@ import ./access { Patcher }
 import ./conflict
 import ./plan { Action, Edits, NewFixture }
 import ./sheet { Fixture, Name }
-import ./state { State, database }
+import ./state { CrewMember, State, database }
 
 pub fn add_routes(edit router: http.Router<Text>) {
   router.read("GET /sheet", show_sheet)
@@ -56,16 +56,40 @@ data SheetView is Json { circuits: List<CircuitView>, fixtures: List<FixtureView
 
 // The sheet isn't sent in pages, since a repatch between two could show an address used twice.
 fn show_sheet(_: SignedIn<Text>, request: Request) -> SheetView {
-  database.read(request, current => {
-    entries = sheet.in_address_order(current.fixtures.all().to_list())
-    loads = sheet.loads(entries)
-    SheetView {
-      circuits: current.circuits.all().to_list().map(((name, circuit)) => {
-        CircuitView { name, limit_watts: circuit.limit_watts, load_watts: loads.get(name) else 0 }
-      }),
-      fixtures: entries.map(((name, fixture)) => view_of(name, fixture)),
-    }
-  })
+  database.read(request, current => sheet_view(current))
+}
+
+fn sheet_view(current: State) -> SheetView {
+  entries = sheet.in_address_order(current.fixtures.all().to_list())
+  loads = sheet.loads(entries)
+  SheetView {
+    circuits: current.circuits.all().to_list().map(((name, circuit)) => {
+      CircuitView { name, limit_watts: circuit.limit_watts, load_watts: loads.get(name) else 0 }
+    }),
+    fixtures: entries.map(((name, fixture)) => view_of(name, fixture)),
+  }
+}
+
+// Only house staff may see the crew. So who is on it, their roles and their tokens make no
+// difference to the reads that everyone may make, or to the failure that one of those gets.
+pub fn reads_hide_the_crew(
+  edit current: State,
+  asked: Str,
+  name: Str,
+  member: CrewMember?,
+) -> ProofOnly<Bool> fails nothing {
+  claim result
+
+  before = (sheet_view(current), outcome(() => find(current, asked)))
+  if member is some(row) { current.crew.put(name, row) } else { current.crew.remove(name) }
+  after = (sheet_view(current), outcome(() => find(current, asked)))
+  proof_only(identical(before, after))
+}
+
+type Outcome<T, E> = replied(T) | refused(E)
+
+fn outcome<T, E>(reply: fn() -> T fails E) -> Outcome<T, E> {
+  :replied(reply() catch failure { return :refused(failure) })
 }
 
 fn show(_: SignedIn<Text>, request: Request, name: Name) -> FixtureView {

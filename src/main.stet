@@ -17,6 +17,11 @@ import ./repatch
 import ./state { database }
 
 fn add_routes(edit router: http.Router<Text>) {
+  // Only the health check can be called without a token.
+  claim before http.Router.adds(_, route, _) {
+    route.entry is :credential | :staff or route.text == "GET /healthz"
+  }
+
   circuits.add_routes(edit router)
   crew.add_routes(edit router)
   fixtures.add_routes(edit router)
