@@ -1,7 +1,7 @@
 // Runs generated requests on the server and on a plain model, and compares them after each. The
 // model is written from the spec, and calls none of the server's code.
 import json { Json }
-import server/scenarios { TestClient, kill, start }
+import server/scenarios { Reply, TestClient, kill, start }
 import ./venue { house, join, set_limit, with_circuits }
 
 // There are few of each thing, and the addresses are at the end of the universe, so that fixtures
@@ -43,17 +43,97 @@ fn Model.load(self, circuit: Str) -> Int {
   @lights.filter(light => light.circuit == circuit).sum(light => light.watts)
 }
 
-fn Model.is_safe(self) -> Bool {
-  var used = Set<(Int, Int)>()
-  for light in @lights {
-    if not @limits.has(light.circuit) { return false }
-    for address in light.address..light.address + light.channels {
-      if address > 512 or used.has((light.universe, address)) { return false }
-      used.add((light.universe, address))
+// A conflict of any kind, as README.md and the replies have it.
+data Fault is Json {
+  kind: Text,
+  fixture: Text? = none,
+  fixtures: List<Text> = [],
+  circuit: Text? = none,
+  universe: Int? = none,
+  first_address: Int? = none,
+  last_address: Int? = none,
+  limit_watts: Int? = none,
+  load_watts: Int? = none,
+}
+
+data Refusal is Json { error: Text, message: Text, conflicts: List<Fault> }
+
+fn Light.addresses(self) -> List<Int> { List.filled_by(@channels, offset => @address + offset) }
+
+// All that's wrong with the sheet, with an overlap for every two lights that share an address.
+fn Model.faults(self) -> List<Fault> {
+  var found = List<Fault>()
+  lights = @lights.sorted_by(light => light.name[..])
+  for at, light in lights {
+    Light { name, universe, circuit, .. } = light
+    for other in lights[..at].filter(each => each.universe == universe) {
+      both = light.addresses().filter(address => address <= 512 and other.addresses().has(address))
+      if both.is_empty() { continue }
+      (first_address, last_address) = (both.first(), both.last())
+      found.push(Fault {
+        kind: "overlap",
+        fixtures: [other.name, name],
+        universe,
+        first_address,
+        last_address,
+      })
+    }
+
+    if light.addresses().has(513) {
+      found.push(Fault {
+        kind: "past_end",
+        fixture: name,
+        universe,
+        last_address: light.addresses().last(),
+      })
+    }
+
+    if not @limits.has(circuit) {
+      found.push(Fault { kind: "unknown_circuit", fixture: name, circuit })
     }
   }
 
-  @limits.all((circuit, limit) => @load(circuit) <= limit)
+  for circuit, limit_watts in @limits {
+    if @load(circuit) <= limit_watts { continue }
+    fixtures = lights.filter(light => light.circuit == circuit).map(light => light.name)
+    found.push(Fault {
+      kind: "overload",
+      circuit,
+      limit_watts,
+      load_watts: @load(circuit),
+      fixtures,
+    })
+  }
+
+  found
+}
+
+fn overlapping(faults: [Fault]) -> Set<Text> {
+  Set.of(faults.filter(fault => fault.kind == "overlap").flat_map(fault => fault.fixtures))
+}
+
+// The reply has to list each fault once, in any order, and nothing else. NOTES.md lets it leave out
+// some pairs of overlapping lights, so long as it names each light.
+fn expect_refusal(reply: Reply, faults: [Fault]) {
+  is_forbidden = faults.any(fault => fault.kind is "locked" | "not_yours" | "may_not_lock")
+  expect reply.status() == if is_forbidden { 403 } else { 409 }
+  refusal = json.decode_strict<Refusal>(reply.body)
+  expect refusal.error == if is_forbidden { "forbidden" } else { "conflict" }
+
+  named = refusal.conflicts.map(fault => Fault { ..fault, fixtures: fault.fixtures.sorted() })
+  for fault in named {
+    expect faults.has(fault) and named.count(each => each == fault) == 1
+  }
+
+  for fault in faults { expect fault.kind == "overlap" or named.has(fault) }
+  expect overlapping(named) == overlapping(faults)
+}
+
+// Expects the reply to a request that would leave `next`, and takes that on if it's accepted.
+fn Model.settle(edit self, reply: Reply, success: Int, next: Model, faults: [Fault]) {
+  if not faults.is_empty() { return expect_refusal(reply, faults) }
+  expect reply.status() == success
+  self = next
 }
 
 fn Model.light(self, label: Label) -> Light? {
@@ -111,22 +191,44 @@ fn Model.changing(self, label: Label, change: fn(Light) -> Light) -> Wish {
   Wish { name: label.name, was, now: change(was) }
 }
 
-// Returns the sheet that the repatch leaves, or none if it has to be refused.
-fn Model.after(self, person: Person, wishes: [Wish]) -> Model? {
-  if person is :sam { return none }
-  var next = copy self
+fn denial(person: Person, wish: Wish) -> Text? {
+  if person is :hal { return none }
+  if wish.was is some(light) {
+    if light.locked { return "locked" }
+    if light.owner != person.name { return "not_yours" }
+  }
+
+  if wish.now?.locked == true { "may_not_lock" } else { none }
+}
+
+// Returns the sheet that the repatch would leave, and the reasons why it has to be refused.
+fn Model.after(self, person: Person, wishes: [Wish]) -> (Model, List<Fault>) {
+  var next = copy self, faults = List<Fault>()
   for wish in wishes {
-    if wishes.count(other => other.name == wish.name) > 1 { return none }
-    if @lights.any(light => light.name == wish.name) != (wish.was is not none) { return none }
-    for light in [wish.was, wish.now].filter_map(it => it) {
-      if person is not :hal and (light.locked or light.owner != person.name) { return none }
+    if wishes.count(other => other.name == wish.name) > 1 {
+      _ = faults.push_unique(Fault { kind: "repeated", fixture: wish.name })
+    }
+  }
+
+  if not faults.is_empty() { return (next, faults) }
+  for wish in wishes {
+    is_there = @lights.any(light => light.name == wish.name)
+    if is_there != (wish.was is not none) {
+      faults.push(Fault {
+        kind: if is_there { "name_taken" } else { "unknown_fixture" },
+        fixture: wish.name,
+      })
+
+      continue
     }
 
+    if denial(person, wish) is some(kind) { faults.push(Fault { kind, fixture: wish.name }) }
     next.lights.retain(light => light.name != wish.name)
     if wish.now is some(light) { next.lights.push(light) }
   }
 
-  if next.is_safe() { next } else { none }
+  faults.append(next.faults())
+  (next, faults)
 }
 
 fn body_of(wishes: [Wish]) -> Text {
@@ -162,20 +264,19 @@ fn Model.repatch(edit self, client: TestClient, person: Person, items: [Item]) {
   id = if person is :hal { "house:hal" } else { "{person.name}" }
   wishes = items.flat_map(item => @wishes(id, item))
   reply = client.post("/repatch", body_of(wishes))
-  if @after(person, wishes) is some(next) {
-    expect reply.status() == 200
-    self = next
-  } else if person is :sam {
+  if person is :sam {
     expect reply.status() == 403
   } else {
-    expect reply.status() is 403 | 409 and reply.int_at("conflicts.size") > 0
+    (next, faults) = @after(person, wishes)
+    @settle(reply, 200, next, faults)
   }
 }
 
 fn Model.set_limit(edit self, circuit: Str, watts: Int) {
-  status = if @load(circuit) > watts { 409 } else if @limits.has(circuit) { 200 } else { 201 }
-  expect set_limit(circuit, watts).status() == status
-  if status != 409 { @limits[circuit] = watts }
+  var next = copy self
+  next.limits[circuit] = watts
+  success = if @limits.has(circuit) { 200 } else { 201 }
+  @settle(set_limit(circuit, watts), success, next, next.faults())
 }
 
 fn Model.check(self, shown: Shown) {
