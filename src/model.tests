@@ -13,23 +13,46 @@ type Small = Int where 0 <= it <= 3
 
 data Place { universe: Bool, slot: Small, wire: Wire }
 
+type Maker = par | wash
+
+// What a change sends. It leaves out each field that's none.
+data Tweak {
+  maker: Maker?,
+  size: Small?,
+  power: Small?,
+  universe: Bool?,
+  slot: Small?,
+  wire: Wire?,
+  locked: Bool?,
+}
+
 type Item =
-  | add(Label, Place, size: Small)
+  | add(Label, Place, size: Small, locked: Bool?)
   | move(Label, Place)
+  | tweak(Label, Tweak)
   | swap(Label, Label)
   | lock(Label, Bool)
   | remove(Label)
 
 type Items = List<Item> where it.size <= 3
-type Step = repatch(Person, Items) | limit(Wire, Small) | crash
-type Steps = List<Step> where it.size <= 16
+
+type Step =
+  | repatch(Person, Items)
+  | one_by_one(Person, Item)
+  | limit(Wire, Small)
+  | unwire(Wire)
+  | crash
+
+type Steps = List<Step> where it.size <= 24
 
 data Light is Json {
   name: Text,
+  model: Text,
   channels: Int,
   watts: Int,
   universe: Int,
   address: Int,
+  last_address: Int,
   circuit: Text,
   owner: Text,
   locked: Bool,
@@ -136,69 +159,113 @@ fn Model.settle(edit self, reply: Reply, success: Int, next: Model, faults: [Fau
   self = next
 }
 
-fn Model.light(self, label: Label) -> Light? {
-  @lights.first_where(light => light.name == label.name)
+fn Model.light(self, name: Str) -> Light? { @lights.first_where(light => light.name == name) }
+
+// The fields that a request sends for one light.
+data Fields is Json {
+  name: Text? = none,
+  model: Text? = none,
+  channels: Int? = none,
+  watts: Int? = none,
+  universe: Int? = none,
+  address: Int? = none,
+  circuit: Text? = none,
+  locked: Bool? = none,
 }
 
-fn Light.at(self, place: Place) -> Light {
+fn Light.given(self, fields: Fields) -> Light {
+  (address, channels) = (fields.address else @address, fields.channels else @channels)
   Light {
     ..self,
-    universe: Int(place.universe),
-    address: 506 + 2 * place.slot,
-    circuit: place.wire.name,
+    model: fields.model else @model,
+    channels,
+    watts: fields.watts else @watts,
+    universe: fields.universe else @universe,
+    address,
+    last_address: address + channels - 1,
+    circuit: fields.circuit else @circuit,
+    locked: fields.locked else @locked,
   }
 }
 
-fn Light.in_place_of(self, other: Light) -> Light {
-  Light { ..self, universe: other.universe, address: other.address, circuit: other.circuit }
-}
-
-// One entry of a repatch. `was` is none if it adds a light, and `now` if it removes one.
-data Wish { name: Text, was: Light?, now: Light? }
-
-fn blank(label: Label, owner: Str) -> Light {
+fn blank(name: Str, owner: Str) -> Light {
   Light {
-    name: label.name,
+    name,
+    model: "",
     channels: 1,
     watts: 0,
     universe: 0,
     address: 1,
-    circuit: "a1",
+    last_address: 1,
+    circuit: "",
     owner,
     locked: false,
   }
 }
 
-fn Model.wishes(self, id: Str, item: Item) -> List<Wish> {
-  match item {
-    :add(label, place, size) => {
-      now = Light { ..blank(label, id).at(place), channels: 1 + size, watts: 250 * size }
-      [Wish { name: label.name, was: none, now }]
-    }
-    :move(label, place) => [@changing(label, light => light.at(place))]
-    :swap(one, other) => [
-      @changing(one, light => light.in_place_of(@light(other) else light)),
-      @changing(other, light => light.in_place_of(@light(one) else light)),
-    ]
-    :lock(label, locked) => [@changing(label, light => Light { ..light, locked })]
-    :remove(label) => [Wish { ..@changing(label, light => light), now: none }]
+fn Place.fields(self) -> Fields {
+  Fields { universe: Int(@universe), address: 506 + 2 * @slot, circuit: @wire.name }
+}
+
+fn Tweak.fields(self) -> Fields {
+  Fields {
+    model: @maker.map(maker => "{maker.name}"),
+    channels: @size.map(size => 1 + size),
+    watts: @power.map(power => 250 * power),
+    universe: @universe.map(is_second => Int(is_second)),
+    address: @slot.map(slot => 506 + 2 * slot),
+    circuit: @wire.map(wire => "{wire.name}"),
+    locked: @locked,
   }
 }
 
-// A light that isn't there is still asked for, which the server has to refuse.
-fn Model.changing(self, label: Label, change: fn(Light) -> Light) -> Wish {
-  was = @light(label) else blank(label, "nobody")
-  Wish { name: label.name, was, now: change(was) }
+fn Model.place_of(self, label: Label) -> Fields {
+  light = @light(label.name) else return Fields {}
+  Fields { universe: light.universe, address: light.address, circuit: light.circuit }
 }
 
-fn denial(person: Person, wish: Wish) -> Text? {
+// One entry of a repatch, or one request to a route for a single light.
+type Verb = add | change | remove
+data Wish { verb: Verb, name: Text, fields: Fields = Fields {} }
+
+fn changing(label: Label, fields: Fields) -> Wish {
+  Wish { verb: :change, name: label.name, fields }
+}
+
+// A light that isn't there is still asked for, which the server has to refuse.
+fn Model.wishes(self, item: Item) -> List<Wish> {
+  match item {
+    :add(label, place, size, locked) => {
+      fields = Fields {
+        ..place.fields(),
+        model: "par",
+        channels: 1 + size,
+        watts: 250 * size,
+        locked,
+      }
+
+      [Wish { verb: :add, name: label.name, fields }]
+    }
+    :move(label, place) => [changing(label, place.fields())]
+    :tweak(label, tweak) => [changing(label, tweak.fields())]
+    :swap(one, other) => [changing(one, @place_of(other)), changing(other, @place_of(one))]
+    :lock(label, locked) => [changing(label, Fields { locked })]
+    :remove(label) => [Wish { verb: :remove, name: label.name }]
+  }
+}
+
+fn Person.id(self) -> Text {
+  if self is :hal { "house:hal" } else { "{@name}" }
+}
+
+fn denial(person: Person, was: Light?, now: Light?) -> Text? {
   if person is :hal { return none }
-  if wish.was is some(light) {
+  if was is some(light) {
     if light.locked { return "locked" }
     if light.owner != person.name { return "not_yours" }
   }
 
-  if wish.now?.locked == true { "may_not_lock" } else { none }
+  if now?.locked == true { "may_not_lock" } else { none }
 }
 
 // Returns the sheet that the repatch would leave, and the reasons why it has to be refused.
@@ -212,8 +279,9 @@ fn Model.after(self, person: Person, wishes: [Wish]) -> (Model, List<Fault>) {
 
   if not faults.is_empty() { return (next, faults) }
   for wish in wishes {
-    is_there = @lights.any(light => light.name == wish.name)
-    if is_there != (wish.was is not none) {
+    was = @light(wish.name)
+    is_there = was is not none
+    if is_there == (wish.verb is :add) {
       faults.push(Fault {
         kind: if is_there { "name_taken" } else { "unknown_fixture" },
         fixture: wish.name,
@@ -222,53 +290,66 @@ fn Model.after(self, person: Person, wishes: [Wish]) -> (Model, List<Fault>) {
       continue
     }
 
-    if denial(person, wish) is some(kind) { faults.push(Fault { kind, fixture: wish.name }) }
+    changed = (was else blank(wish.name, person.id())).given(wish.fields)
+    now = if wish.verb is :remove { none } else { some(changed) }
+    if denial(person, was, now) is some(kind) { faults.push(Fault { kind, fixture: wish.name }) }
     next.lights.retain(light => light.name != wish.name)
-    if wish.now is some(light) { next.lights.push(light) }
+    if now is some(light) { next.lights.push(light) }
   }
 
   faults.append(next.faults())
   (next, faults)
 }
 
-fn body_of(wishes: [Wish]) -> Text {
-  var added = List<Text>(), changed = List<Text>(), removed = List<Text>()
-  for wish in wishes {
-    if wish.now is some(light) {
-      fields = json.object()
-        .put("name", light.name)
-        .put("model", "PAR")
-        .put("channels", light.channels)
-        .put("watts", light.watts)
-        .put("universe", light.universe)
-        .put("address", light.address)
-        .put("circuit", light.circuit)
-        .put("locked", light.locked)
-        .finish()
-      if wish.was is none { added.push(fields) } else { changed.push(fields) }
-    } else {
-      removed.push(json.quote(wish.name))
-    }
-  }
+fn Wish.entry(self) -> Fields { Fields { ..@fields, name: @name } }
 
-  `{"add":[`
-    + added.join(",")
-    + `],"change":[`
-    + changed.join(",")
-    + `],"remove":[`
-    + removed.join(",")
-    + "]}"
+data Repatch is Json { add: List<Fields>, change: List<Fields>, remove: List<Text> }
+data Counts is Json { added: Int, changed: Int, removed: Int }
+
+// Returns the status that refuses everything this person sends to the fixtures, if there's one.
+fn Model.barred(self, person: Person) -> Int? {
+  if person is :sam { 403 } else { none }
 }
 
-fn Model.repatch(edit self, client: TestClient, person: Person, items: [Item]) {
-  id = if person is :hal { "house:hal" } else { "{person.name}" }
-  wishes = items.flat_map(item => @wishes(id, item))
-  reply = client.post("/repatch", body_of(wishes))
-  if person is :sam {
-    expect reply.status() == 403
+fn Model.repatch(edit self, client: TestClient, person: Person, wishes: [Wish]) {
+  sent = Repatch {
+    add: wishes.filter(wish => wish.verb is :add).map(wish => wish.entry()),
+    change: wishes.filter(wish => wish.verb is :change).map(wish => wish.entry()),
+    remove: wishes.filter(wish => wish.verb is :remove).map(wish => wish.name),
+  }
+
+  reply = client.post("/repatch", json.encode(sent))
+  if @barred(person) is some(status) {
+    expect reply.status() == status
+    return
+  }
+
+  (next, faults) = @after(person, wishes)
+  @settle(reply, 200, next, faults)
+  if faults.is_empty() {
+    expect json.decode_strict<Counts>(reply.body)
+      == Counts { added: sent.add.size, changed: sent.change.size, removed: sent.remove.size }
+  }
+}
+
+fn Model.patch_one(edit self, client: TestClient, person: Person, wish: Wish) {
+  (reply, success) = match wish.verb {
+    :add => (client.post("/fixtures", json.encode(wish.entry())), 201)
+    :change => (client.patch("/fixtures/{wish.name}", json.encode(wish.fields)), 200)
+    :remove => (client.delete("/fixtures/{wish.name}"), 204)
+  }
+
+  is_missing = wish.verb is not :add and @light(wish.name) is none
+  if @barred(person) is some(status) {
+    expect reply.status() == status
+  } else if is_missing {
+    expect reply.status() == 404
   } else {
-    (next, faults) = @after(person, wishes)
-    @settle(reply, 200, next, faults)
+    (next, faults) = @after(person, [wish])
+    @settle(reply, success, next, faults)
+    if faults.is_empty() and wish.verb is not :remove {
+      expect json.decode_strict<Light>(reply.body) == @light(wish.name)
+    }
   }
 }
 
@@ -279,19 +360,39 @@ fn Model.set_limit(edit self, circuit: Str, watts: Int) {
   @settle(set_limit(circuit, watts), success, next, next.faults())
 }
 
-fn Model.check(self, shown: Shown) {
+fn Model.remove_circuit(edit self, circuit: Str) {
+  reply = house().delete("/circuits/{circuit}")
+  var next = copy self
+  if next.limits.swap_remove(circuit) is none {
+    expect reply.status() == 404
+  } else {
+    @settle(reply, 204, next, next.faults())
+  }
+}
+
+fn Model.check_sheet(self) {
+  shown = json.decode_strict<Shown>(house().get("/sheet").body)
   expect shown.fixtures == @lights.sorted_by(light => (light.universe, light.address))
-  expect shown.circuits
-    == @limits.map((name, limit_watts) => Limit { name, limit_watts, load_watts: @load(name) })
+  limits = @limits.map((name, limit_watts) => Limit { name, limit_watts, load_watts: @load(name) })
+  expect shown.circuits == limits.sorted_by(limit => limit.name[..])
+
+  for label in Label.all {
+    reply = house().get("/fixtures/{label.name}")
+    if @light(label.name) is some(light) {
+      expect json.decode_strict<Light>(reply.body) == light
+    } else {
+      expect reply.status() == 404
+    }
+  }
 }
 
 // Most requests would be refused on an empty sheet, so every run begins with three lights.
 const opening: List<Step> = [
   :repatch(:ann, [
-    :add(:a, Place { universe: false, slot: 0, wire: :a1 }, 1),
-    :add(:b, Place { universe: false, slot: 1, wire: :a2 }, 1),
+    :add(:a, Place { universe: false, slot: 0, wire: :a1 }, 1, none),
+    :add(:b, Place { universe: false, slot: 1, wire: :a2 }, 1, false),
   ]),
-  :repatch(:hal, [:add(:c, Place { universe: true, slot: 0, wire: :a1 }, 2)]),
+  :repatch(:hal, [:add(:c, Place { universe: true, slot: 0, wire: :a1 }, 2, none)]),
 ]
 
 test "the server agrees with a plain model of the sheet" (steps: Steps) with scenarios {
@@ -300,15 +401,21 @@ test "the server agrees with a plain model of the sheet" (steps: Steps) with sce
     var model = Model { lights: [], limits: Map.of_pairs([("a1", 1000), ("a2", 1000)]) }
     for step in opening + steps {
       match step {
-        :repatch(person, items) => model.repatch(clients[Int(person)], person, items)
+        :repatch(person, items) => {
+          model.repatch(clients[Int(person)], person, items.flat_map(item => model.wishes(item)))
+        }
+        :one_by_one(person, item) => for wish in model.wishes(item) {
+          model.patch_one(clients[Int(person)], person, wish)
+        }
         :limit(wire, level) => model.set_limit(wire.name, 500 * level)
+        :unwire(wire) => model.remove_circuit(wire.name)
         :crash => {
           kill()
           start([])
         }
       }
 
-      model.check(json.decode<Shown>(house().get("/sheet").body))
+      model.check_sheet()
     }
   })
 }
