@@ -1,12 +1,13 @@
 // Runs generated requests on the server and on a plain model, and compares them after each. The
 // model is written from the spec, and calls none of the server's code.
 import json { Json }
-import server/scenarios { Reply, TestClient, kill, start }
+import server/scenarios { Reply, TestClient, as_user, kill, power_loss, start }
 import ./venue { house, join, set_limit, with_circuits }
 
 // There are few of each thing, and the addresses are at the end of the universe, so that fixtures
 // often meet, spill and overload.
 type Person = hal | ann | bo | sam
+type Member = ann | bo | sam
 type Label = a | b | c | d
 type Wire = a1 | a2 | a3  // a3 doesn't exist until it's given a limit.
 type Small = Int where 0 <= it <= 3
@@ -41,7 +42,9 @@ type Step =
   | one_by_one(Person, Item)
   | limit(Wire, Small)
   | unwire(Wire)
-  | crash
+  | replace_token(Member)
+  | revoke_token(Member)
+  | crash(is_power_loss: Bool)
 
 type Steps = List<Step> where it.size <= 24
 
@@ -60,7 +63,7 @@ data Light is Json {
 
 data Limit is Json { name: Text, limit_watts: Int, load_watts: Int }
 data Shown is Json { circuits: List<Limit>, fixtures: List<Light> }
-data Model { lights: List<Light>, limits: Map<Text, Int> }
+data Model { lights: List<Light>, limits: Map<Text, Int>, revoked: Set<Text> = Set() }
 
 fn Model.load(self, circuit: Str) -> Int {
   @lights.filter(light => light.circuit == circuit).sum(light => light.watts)
@@ -308,7 +311,7 @@ data Counts is Json { added: Int, changed: Int, removed: Int }
 
 // Returns the status that refuses everything this person sends to the fixtures, if there's one.
 fn Model.barred(self, person: Person) -> Int? {
-  if person is :sam { 403 } else { none }
+  if @revoked.has(person.name) { 401 } else if person is :sam { 403 } else { none }
 }
 
 fn Model.repatch(edit self, client: TestClient, person: Person, wishes: [Wish]) {
@@ -386,6 +389,40 @@ fn Model.check_sheet(self) {
   }
 }
 
+// `clients` has the last token that each person was given, and `replaced` all the earlier ones.
+data Tokens { clients: List<TestClient>, replaced: List<TestClient> = [] }
+
+fn Tokens.of(self, person: Person) -> TestClient { @clients[Int(person)] }
+
+fn Model.replace_token(edit self, edit tokens: Tokens, member: Member) {
+  reply = house().post("/crew/{member.name}/token", "")
+  expect reply.status() == 200
+  person = Person.from_name(member.name) else panic("each member is a person")
+  tokens.replaced.push(tokens.of(person))
+  tokens.clients[Int(person)] = as_user(member.name).with_login(reply)
+  _ = @revoked.swap_remove(member.name)
+}
+
+fn Model.revoke_token(edit self, member: Member) {
+  expect house().delete("/crew/{member.name}/token").status() == 204
+  @revoked.add(member.name)
+}
+
+data Listed is Json { name: Text, role: Text, has_token: Bool }
+data Crew is Json { crew: List<Listed> }
+
+fn Model.check_crew(self, tokens: Tokens) {
+  expect json.decode_strict<Crew>(house().get("/crew").body).crew == Member.all.map(member => {
+    role = if member is :sam { "stagehand" } else { "visitor" }
+    Listed { name: member.name, role, has_token: not @revoked.has(member.name) }
+  })
+
+  for client in tokens.replaced { expect client.get("/sheet").status() == 401 }
+  for client in tokens.clients {
+    expect client.get("/sheet").status() == if @revoked.has(client.name) { 401 } else { 200 }
+  }
+}
+
 // Most requests would be refused on an empty sheet, so every run begins with three lights.
 const opening: List<Step> = [
   :repatch(:ann, [
@@ -395,27 +432,32 @@ const opening: List<Step> = [
   :repatch(:hal, [:add(:c, Place { universe: true, slot: 0, wire: :a1 }, 2, none)]),
 ]
 
-test "the server agrees with a plain model of the sheet" (steps: Steps) with scenarios {
+test "the server agrees with a plain model of the sheet and the crew" (steps: Steps)
+    with scenarios {
   with_circuits(() => {
     clients = [house(), join("ann", "visitor"), join("bo", "visitor"), join("sam", "stagehand")]
+    var tokens = Tokens { clients }
     var model = Model { lights: [], limits: Map.of_pairs([("a1", 1000), ("a2", 1000)]) }
     for step in opening + steps {
       match step {
         :repatch(person, items) => {
-          model.repatch(clients[Int(person)], person, items.flat_map(item => model.wishes(item)))
+          model.repatch(tokens.of(person), person, items.flat_map(item => model.wishes(item)))
         }
         :one_by_one(person, item) => for wish in model.wishes(item) {
-          model.patch_one(clients[Int(person)], person, wish)
+          model.patch_one(tokens.of(person), person, wish)
         }
         :limit(wire, level) => model.set_limit(wire.name, 500 * level)
         :unwire(wire) => model.remove_circuit(wire.name)
-        :crash => {
-          kill()
+        :replace_token(member) => model.replace_token(edit tokens, member)
+        :revoke_token(member) => model.revoke_token(member)
+        :crash(is_power_loss) => {
+          if is_power_loss { power_loss() } else { kill() }
           start([])
         }
       }
 
       model.check_sheet()
+      model.check_crew(tokens)
     }
   })
 }
