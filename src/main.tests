@@ -3,7 +3,7 @@ import json
 import tasks
 import server/access_test { Customer }
 import server/request_search
-import server/scenarios { Reply, TestClient, power_loss, start, wait }
+import server/scenarios { Reply, TestClient, as_user, power_loss, start, wait }
 import ./venue { house, join, set_limit, sheet_text, spot, with_circuits }
 
 with scenarios
@@ -41,6 +41,50 @@ test "a limit that's lowered while a fixture is added never leaves an overload" 
   })
 }
 
+test "a circuit that's removed while a fixture is put on it never leaves the fixture without one" {
+  with_circuits(() => {
+    ann = join("ann", "visitor")
+    statuses = simulate(
+      only: [],
+      () => tasks.all(
+        () => ann.post("/fixtures", spot("a", 1)).status(),
+        () => house().delete("/circuits/a1").status(),
+      ),
+    )
+
+    seen = ann.get("/sheet")
+    expect (statuses, seen.int_at("fixtures.size"), seen.int_at("circuits.size")) is (
+      (201, 409),
+      1,
+      2,
+    ) | ((409, 204), 0, 1)
+  })
+}
+
+test "when one name is asked for twice at once, one request gets it, with the role that it asked for" {
+  roles = ["visitor", "stagehand"]
+  with_circuits(() => {
+    replies = simulate(only: [], () => tasks.map_index(2, i => {
+      house().post("/crew", json.object().put("name", "ann").put("role", roles[i]).finish())
+    }))
+
+    expect replies.map(reply => reply.status()).sorted() == [201, 409]
+    winner = if replies[0].status() == 201 { 0 } else { 1 }
+    expect house().get("/crew").text_at("crew.0.role") == roles[winner]
+    expect as_user("ann").with_login(replies[winner]).post("/fixtures", spot("a", 1)).status()
+      == [201, 403][winner]
+  })
+}
+
+test "when a token is replaced three times at once, just one of the four works" {
+  with_circuits(() => {
+    first = join("ann", "visitor")
+    replies = simulate(only: [], () => tasks.map_index(3, _ => house().post("/crew/ann/token", "")))
+    statuses = replies.map(reply => as_user("ann").with_login(reply).get("/sheet").status())
+    expect statuses.sorted() == [200, 401, 401] and first.get("/sheet").status() == 401
+  })
+}
+
 test "a fixture stays where it was when it was locked, even if its owner is moving it" {
   with_circuits(() => {
     ann = join("ann", "visitor")
@@ -58,17 +102,18 @@ test "a fixture stays where it was when it was locked, even if its owner is movi
   })
 }
 
-test "a request that's still on its way when its token is revoked saves nothing" {
+test "a request that's still on its way when its token is revoked or replaced saves nothing" {
   // `State.check_caller` refuses the first. After 3 s the library checks the token again itself,
   // and doesn't start the handler.
   (delay, status) = each((2s, 401), (4s, 503))
+  method = each("DELETE", "POST")
   with_circuits(() => {
     ann = join("ann", "visitor").with_slow_body(delay)
     (late, _) = tasks.all(
       () => ann.post("/fixtures", spot("a", 1)),
       () => {
         wait(delay / 2)
-        house().delete("/crew/ann/token")
+        house().call(method, "/crew/ann/token", "")
       },
     )
 
