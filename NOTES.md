@@ -25,8 +25,8 @@
 - The name of a fixture, a circuit or a crew member is 1 to 64 lower-case letters, digits, hyphens
   or underscores. Everyone picks fixtures' names from the same pool.
 - Addresses and channel counts are 1 to 512, universes are 0 to 65,535, and a model is 1 to 100
-  characters. Watts are whole numbers from 0 to 1,000,000. Anything else gets 400, as does an unknown
-  field or a null. A bad name in a path gets 404.
+  characters and not blank. Watts are whole numbers from 0 to 1,000,000. Anything else gets 400, as
+  does an unknown field or a null. A bad name in a path gets 404.
 - There's no catalog of fixture types. Each fixture has its own `model`, `channels` and `watts`, and
   the service takes its owner's word for them.
 - A circuit may be loaded exactly to its limit. Every fixture counts at its full wattage.

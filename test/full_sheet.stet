@@ -82,6 +82,10 @@ fn fill(api: web.Client) {
     }
   }
 
+  if send(api, "PUT", "/circuits/one-too-many", limit).status != 409 {
+    panic("a circuit over the quota wasn't refused")
+  }
+
   _ = repatch(
     api,
     "a full sheet",
@@ -100,6 +104,19 @@ fn try_largest_repatches(api: web.Client) {
   pile = List.filled_by(fixture_count, number => move(number, 0))
   refusal = json.decode<Refusal>(repatch(api, "all on one address", Repatch { change: pile }, 409))
   if refusal.conflicts.size != fixture_count - 1 { panic("some of the pile weren't named") }
+
+  // This is about the longest refusal there can be: each of 20,000 new fixtures spills, has no
+  // circuit and overlaps the rest.
+  wrong = List.filled_by(20_000, number => Fixture {
+    ..fixture(fixture_count + number),
+    model: "PAR",
+    universe: 900,
+    address: 512,
+    circuit: long_name(circuit_count),
+  })
+
+  longest = json.decode<Refusal>(repatch(api, "wrong in every way", Repatch { add: wrong }, 409))
+  if longest.conflicts.size != 3 * 20_000 - 1 { panic("some of the faults weren't named") }
 
   replacement = Repatch {
     add: List.filled_by(fixture_count, number => Fixture {
