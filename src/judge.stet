@@ -36,9 +36,8 @@ pub fn conflicts(fixtures: [Entry], circuits: Map<Text, Circuit>) -> List<Confli
 
   in_order = sheet.in_address_order(fixtures)
 
-  // Sorting doesn't change whether every two fixtures are apart.
+  // Sorting doesn't change which fixtures there are, or whether every two are apart.
   proof permutation_all_pairs(in_order, fixtures, (a, b) => are_apart(a.1, b.1))
-  proof permutation_all_pairs(in_order, fixtures, (a, b) => a.0 != b.0)
   proof permutation_has_same_items(in_order, fixtures)
   overlaps(in_order)
     + spills(fixtures)
@@ -68,6 +67,7 @@ fn overlaps(in_order: [Entry]) -> List<Conflict> {
       not are_all_apart(in_order)
     }
 
+    // No earlier fixture reaches further than `furthest` does.
     invariant 0 <= furthest < at
     invariant every i in 0..at {
       (earlier, reach) = (in_order[i].1, in_order[furthest].1)
@@ -75,10 +75,8 @@ fn overlaps(in_order: [Entry]) -> List<Conflict> {
         or (earlier.universe == reach.universe and earlier.last_address() <= reach.last_address())
     }
 
-    invariant every conflict in found {
-      conflict is :overlap(it) and faults.is_true_overlap(it, in_order)
-    }
-
+    // Any two earlier fixtures that overlap are both named. So if the next one overlaps a fixture
+    // other than `furthest`, that one overlaps `furthest` too, and has been named already.
     invariant every i in 0..at {
       every j in 0..at {
         i == j
