@@ -15,8 +15,8 @@
 4. A repatch happens completely, or changes nothing and names the conflicts. Only the sheet that it
    would leave behind counts, so a swap works.
 5. A visitor can never alter the locked rig, or anyone else's equipment.
-6. Only house staff set limits, lock fixtures and hand out tokens. A stagehand changes nothing, and
-   someone without a token sees nothing.
+6. Only house staff set limits, lock fixtures, hand out tokens and see the crew list. A stagehand
+   changes nothing, and someone without a token sees nothing.
 7. A change that was acknowledged is never lost.
 8. A fixture's `owner` is whoever added it, and never changes.
 9. A crew member's role is fixed, and their name is never given to anyone else.
@@ -38,5 +38,8 @@
   they get a new one.
 - A refusal names every fixture that would share an address. Where three or more share one, it may
   not list every pair of them.
+- A step that a visitor may not take gets one reason, the first of `locked`, `not_yours` and
+  `may_not_lock`. The sheet is still judged as if it were taken, so a refusal may have both kinds.
+- A token can be revoked while the disk is full, as long as the store's small reserve lasts.
 - A repatch that lists a fixture twice is refused with just those conflicts, and isn't judged further.
 - If two people change the same field of a fixture, and each change is safe, the later one stands.

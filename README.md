@@ -68,24 +68,47 @@ A change that the sheet refuses has a list of `conflicts`, each with a `kind`:
 
 ## What's proved, and what's only tested
 
-**Proved,** taking the store's word for its tables and for saving changes one at a time:
+**Proved of every route,** including any that's added later. The proofs take the store's word for its
+tables and for saving changes one at a time, and sign-in's word for who is calling.
 - Starting from an empty sheet, no route can leave two fixtures sharing an address, a fixture past
   the end of its universe or on a missing circuit, or a circuit over its limit.
-- A repatch by a visitor or house staff either does just what was asked, and touches no other
+- Only house staff can change circuits, tokens or a locked fixture, or lock one. A visitor can
+  change only their own fixtures, and a stagehand can change nothing.
+- Even house staff can't change a fixture's owner, or add one in someone else's name. Nor can they
+  change a crew member's role, free their name, or give them a name like `house:hal`.
+- Each route but `GET /healthz` asks for a token.
+
+**Proved of the four routes that change fixtures:**
+- What the route hands to `plan.apply` is each entry of the parsed request, as it was sent, and no
+  others. A repatch that lists a fixture twice gets a refusal that names just the repeated ones.
+- For a visitor or house staff, `plan.apply` either does just what was asked, and touches no other
   fixture, or does nothing and gives at least one conflict. It has none if the caller may take each
   step and the sheet that it leaves is safe, so a swap is never refused for a clash along the way.
-  This is proved of `plan.apply`, which makes every change to a fixture.
-- On every route, only house staff can change circuits, tokens or a locked fixture, or lock one. A
-  visitor can change only their own fixtures, and a stagehand can change nothing. These are also
-  checked on every change.
+- Each of its conflicts is true of the request, or of the sheet that the request would leave, down
+  to its addresses, watts and fixtures. None is left out: each step that can't be taken is named,
+  as is each overloaded circuit, and each fixture that would overlap, spill or have no circuit.
+  Where three or more fixtures overlap, that covers each fixture but not each pair.
+- The reply that the change makes has just those conflicts in its JSON, with 403 or 409 as above,
+  or has the route's success status if there are none. The proof stops there, before the library
+  saves the change and sends the reply. It also leaves out a request that fails, as with a 404.
+
+**Proved of the two reads:** what `GET /sheet` and `GET /fixtures/:name` work out for their replies,
+including a 404, doesn't depend on the crew list or on anyone's token. A fixture does show its owner.
 
 **Only tested:**
-- That a token signs in the right person with the right role, and stops working once it's revoked.
-- That each route hands `plan.apply` what the request asked for, what the replies show, and that a
-  refusal names the right fixtures. Generated repatches are also compared with a plain model.
-- People saving at once, and that a crash, a power loss or a full disk never loses an acknowledged
-  repatch or leaves half of one.
+- That a token signs in the right person with the right role, stops working once it's revoked or
+  replaced, even after a restart, and is never written to the disk.
+- Parsing a request, that a valid one gets as far as `plan.apply`, what the reads and the successful
+  replies show, that no conflict is listed twice, and the replies of the circuit and crew routes.
+  Generated requests to each route but `POST /crew` are compared with a plain model, which says what
+  status and which conflicts each has to get.
+- That no route tells someone without a token what's on the sheet, or tells a visitor or a
+  stagehand who else is on the crew.
+- People saving at once. For each route that writes, that a crash, a power loss or a full disk never
+  loses an acknowledged change or leaves half of one.
 - The largest sheet, on the built program. Moving all 10,000 fixtures takes about 0.1 s, and moving
   one of them about 10 ms.
 
-**Checked at run time:** the ranges of the inputs, and the quotas. NOTES.md lists both.
+**Checked at run time:** the ranges and sizes of the inputs, and the quotas, which can refuse a
+change that has no conflict. NOTES.md lists them. The proved rules on who may change what, and on
+owners, roles and names, are also checked on every change.
