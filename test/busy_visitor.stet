@@ -1,0 +1,122 @@
+// One visitor stores all that they can on a built server that has little memory. Everyone else
+// still has to be able to save, since nothing that house staff can do would free it.
+import exec
+import json { Json }
+import settings
+import tasks
+import web
+
+const house_token: Literal = "a-token-for-the-house-staff"
+
+data Repatch is Json { add: List<Fixture> }
+
+data Fixture is Json {
+  name: Text,
+  model: Text,
+  channels: Int = 1,
+  watts: Int = 0,
+  universe: Int,
+  address: Int,
+  circuit: Text,
+}
+
+fn long_name(number: Int) -> Text { number.zero_pad(64) }
+
+fn fixture(number: Int, model: Str) -> Fixture {
+  Fixture {
+    name: long_name(number),
+    model,
+    universe: number / 512,
+    address: number % 512 + 1,
+    circuit: long_name(0),
+  }
+}
+
+fn start() -> exec.Child {
+  program = settings.program("PROGRAM") else panic("PROGRAM isn't set")
+  options = exec.Start {
+    output: :pipe,
+    error: :discard,
+    settings: [
+      exec.EnvVar { name: "HOUSE_TOKENS", value: "hal:{house_token}" },
+      exec.EnvVar { name: "STET_MEMORY", value: "128M" },
+    ],
+    overrides: exec.any_environment(),
+  }
+
+  :started(server) = exec.start(program, options) else panic("the server didn't start")
+  if Exec.stream(server, :output)?.next() is none { panic("the server didn't start") }
+  server
+}
+
+fn client(token: Str) -> web.Client {
+  url = settings.url("URL") else panic("URL isn't set")
+  web.Client { site: web.site(url), auth: web.bearer_from_secret(token, url) }
+}
+
+fn join(house: web.Client, name: Str) -> web.Client {
+  asked = json.object().put("name", name).put("role", "visitor").finish()
+  added = house.post("/crew", :bytes("application/json", asked.bytes))
+  client(json.parse(added.body).at("token").text())
+}
+
+// Returns the response's status.
+fn send(api: web.Client, method: Str, path: Url, body: Str, key: Str? = none) -> Int {
+  headers: List<(Str, Str)> = if key is some(text) { [("idempotency-key", text)] } else { [] }
+  request = web.Request { method, headers, body: :bytes("application/json", body.bytes) }
+  :response(response) = api.send(path, request) else panic("{method} got no response")
+  response.status
+}
+
+fn check(what: Str, status: Int, expected: Int) {
+  if status != expected { panic("{what} got {status}, and not {expected}") }
+}
+
+// This changes nothing, but its reply is kept in case it's sent again.
+fn touch(api: web.Client, key: Str?) -> Int {
+  send(api, "PATCH", "/fixtures/{long_name(0)}", "\{}", key)
+}
+
+// Sends writes with new keys until they're refused, and returns how many were accepted.
+fn use_up_keys(api: web.Client) -> Int {
+  counts = tasks.map_index(16, task => {
+    for count in 0..10_000 {
+      if touch(api, "{task}-{count}") != 200 { return count }
+    }
+
+    panic("the keys never ran out")
+  })
+
+  counts.sum()
+}
+
+// Leaves room for two more fixtures.
+fn fill_sheet(api: web.Client) {
+  for first in 1..9_998 by 100 {
+    add = List.filled_by(min(100, 9_998 - first), at => fixture(first + at, "💡".repeat(100)))
+    check("a repatch with no key", send(api, "POST", "/repatch", json.encode(Repatch { add })), 200)
+  }
+}
+
+fn add_one(api: web.Client, number: Int, key: Str? = none) -> Int {
+  send(api, "POST", "/fixtures", json.encode(fixture(number, "PAR")), key)
+}
+
+fn main() {
+  var server = start()
+  house = client(house_token)
+  check("a circuit", send(house, "PUT", "/circuits/{long_name(0)}", `{"limit_watts":0}`), 201)
+  (ann, bo) = (join(house, long_name(0)), join(house, "bo"))
+
+  // JSON takes six bytes for each of these characters, so this fixture makes the longest reply.
+  longest = json.encode(fixture(0, "\u{1}".repeat(100)))
+  check("Ann's first fixture", send(ann, "POST", "/fixtures", longest), 201)
+  Console.print("writes with a key: {use_up_keys(ann)}")
+  check("Bo's fixture", add_one(bo, 9_998), 201)
+
+  fill_sheet(ann)
+  _ = exec.stop(server, :kill, 0s)
+  server = start()
+  check("Bo's fixture after a restart", add_one(bo, 9_999, "k"), 201)
+  if exec.stop(server, :term, 10s) is not :exited(0) { panic("the server didn't stop cleanly") }
+}
