@@ -32,6 +32,10 @@
 - A circuit may be loaded exactly to its limit. Every fixture counts at its full wattage.
 - A sheet holds up to 10,000 fixtures and 10,000 circuits. Going over gets 409, with a message and no
   list of conflicts. A repatch may have 20,000 entries in 8 MiB, and any other body 64 KiB.
+- An `idempotency-key` lasts a day, and each person may have 20,000 at a time. After that, their
+  writes with a new key get 429, and those with no key still work.
+- A token is never sent twice, so repeating a request that made one gets 409 `already_done`. If its
+  reply was lost, ask for a new token.
 - As a fixture's `owner`, house staff appear as `house:NAME`.
 - House staff come only from `HOUSE_TOKENS`, so adding or dropping one takes a restart.
 - A crew member's fixtures stay on the sheet when their token is revoked, and are theirs again if

@@ -12,7 +12,8 @@ the sheet that it leaves has no shared address, nothing past address 512 and no 
 
 `HOUSE_TOKENS` has a `name:token` pair for each of the house staff, with commas between. It listens
 on `HOST` and `PORT` (127.0.0.1:8080), and saves in the folder `DATA` (data). To serve other
-machines, put it behind a proxy that does TLS, and list its names in `HOSTS`.
+machines, put it behind a proxy that does TLS, and list its names in `HOSTS`. Allow 30 MB of
+memory for each person who may write, since that's what their retry keys can take in a day.
 
 House staff enter a circuit, lock a fixture and give a visitor a token:
 
@@ -108,6 +109,7 @@ including a 404, doesn't depend on the crew list or on anyone's token. A fixture
   loses an acknowledged change or leaves half of one.
 - The largest sheet, on the built program. Moving all 10,000 fixtures takes about 0.1 s, and moving
   one of them about 10 ms.
+- That on a server with 128 MB, others can still save after one visitor has stored all they can.
 
 **Checked at run time:** the ranges and sizes of the inputs, and the quotas, which can refuse a
 change that has no conflict. NOTES.md lists them. The proved rules on who may change what, and on

@@ -16,6 +16,10 @@ import ./fixtures
 import ./repatch
 import ./state { database }
 
+// The reply to a write with an idempotency key stays in memory for a day, so this bounds what one
+// caller can take from the rest. It's enough to enter a full sheet, one row at a time.
+const store_options = saved_state.Options { max_idempotency_keys_per_caller: 20_000 }
+
 fn add_routes(edit router: http.Router<Text>) {
   // Only the health check can be called without a token.
   claim before http.Router.adds(_, route, _) {
@@ -56,7 +60,7 @@ fn main() {
 
   // Check the settings first, since opening the data may upgrade it, and that can't be undone.
   http_config.validate(host)
-  with saved_state.Store = database.open() {
+  with saved_state.Store = database.open(store_options) {
     cores.each(config.core_count(port), _ => {
       http.serve(
         host,

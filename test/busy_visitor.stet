@@ -111,8 +111,13 @@ fn main() {
   // JSON takes six bytes for each of these characters, so this fixture makes the longest reply.
   longest = json.encode(fixture(0, "\u{1}".repeat(100)))
   check("Ann's first fixture", send(ann, "POST", "/fixtures", longest), 201)
-  Console.print("writes with a key: {use_up_keys(ann)}")
+  accepted = use_up_keys(ann)
   check("Bo's fixture", add_one(bo, 9_998), 201)
+
+  // Ann had enough keys for a full sheet, and can still repeat a write or make one with no key.
+  if accepted != 20_000 { panic("{accepted} keys were accepted") }
+  check("a new key", touch(ann, "new"), 429)
+  check("a repeat", touch(ann, "0-0"), 200)
 
   fill_sheet(ann)
   _ = exec.stop(server, :kill, 0s)
