@@ -82,8 +82,8 @@ tables and for saving changes one at a time, and sign-in's word for who is calli
 **Proved of the four routes that change fixtures:**
 - What the route hands to `plan.apply` is each entry of the parsed request, as it was sent, and no
   others. A repatch that lists a fixture twice gets a refusal that names just the repeated ones.
-- For a visitor or house staff, `plan.apply` either does just what was asked, and touches no other
-  fixture, or does nothing and gives at least one conflict. It has none if the caller may take each
+- For a visitor or house staff, `plan.apply` either does just what was asked, and touches nothing
+  else, or does nothing and gives at least one conflict. It has none if the caller may take each
   step and the sheet that it leaves is safe, so a swap is never refused for a clash along the way.
 - Each of its conflicts is true of the request, or of the sheet that the request would leave, down
   to its addresses, watts and fixtures. None is left out: each step that can't be taken is named,

@@ -7,3 +7,5 @@ limits src/main.stet
   // `including` lets an operator link a subfolder to another disk, which they name in MORE_DATA.
   may edit ($DATA or data) including $MORE_DATA
   nobody may use saved_state.Tx.skip_proof
+  // With either of these, a route could acknowledge a change and save nothing.
+  nobody may use saved_state.Tx.rollback, saved_state.Tx.dry_run

@@ -145,6 +145,7 @@ proof fn same_rows_same_entries(a: Fixtures, b: Fixtures) {
 // Carries out the whole plan, or changes nothing and returns the conflicts.
 pub fn apply(edit current: State, tx: Tx, plan: Plan) -> List<Conflict> {
   claim fails == (tx.role < 1)
+  claim identical(current, State { ..old current, fixtures: current.fixtures })
   claim if succeeds and result.is_empty() {
     leads_to(plan, tx, old current.fixtures, current.fixtures)
   } else {
