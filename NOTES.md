@@ -40,8 +40,8 @@
 - House staff come only from `HOUSE_TOKENS`, so adding or dropping one takes a restart.
 - A crew member's fixtures stay on the sheet when their token is revoked, and are theirs again if
   they get a new one.
-- A refusal names every fixture that would share an address. Where three or more share one, it may
-  not list every pair of them.
+- A refusal names every fixture at each address that it would share. Where three or more share the
+  same one, it may not list every pair of them.
 - A step that a visitor may not take gets one reason, the first of `locked`, `not_yours` and
   `may_not_lock`. The sheet is still judged as if it were taken, so a refusal may have both kinds.
 - A token can be revoked while the disk is full, as long as the store's small reserve lasts.

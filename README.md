@@ -88,7 +88,8 @@ tables and for saving changes one at a time, and sign-in's word for who is calli
 - Each of its conflicts is true of the request, or of the sheet that the request would leave, down
   to its addresses, watts and fixtures. None is left out: each step that can't be taken is named,
   as is each overloaded circuit, and each fixture that would overlap, spill or have no circuit.
-  Where three or more fixtures overlap, that covers each fixture but not each pair.
+  A fixture is named at each address that it would share, but where three or more would share the
+  same one, that doesn't cover each pair of them.
 - The reply that the change makes has just those conflicts in its JSON, with 403 or 409 as above,
   or has the route's success status if there are none. The proof stops there, before the library
   saves the change and sends the reply. It also leaves out a request that fails, as with a 404.

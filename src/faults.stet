@@ -77,16 +77,28 @@ pub spec fn is_true_of(
   }
 }
 
-pub spec fn is_in_an_overlap(found: [Conflict], name: Text) -> Bool {
-  any conflict in found { conflict is :overlap(it) and it.fixtures.has(name) }
+spec fn is_on(fixture: Fixture, address: Int) -> Bool {
+  fixture.address <= address <= end_of(fixture) and address <= 512
 }
 
-// Where three or more fixtures share an address, this asks for each of them, but not for each pair.
+// Whether `a` is named in an overlap at each address that it shares with `b`.
+pub spec fn is_named_where_shared(found: [Conflict], a: Entry, b: Entry) -> Bool {
+  every address: Int {
+    if a.1.universe == b.1.universe and is_on(a.1, address) and is_on(b.1, address) {
+      any conflict in found {
+        conflict is :overlap(it)
+          and it.fixtures.has(a.0)
+          and it.first_address <= address <= it.last_address
+      }
+    }
+  }
+}
+
+// So where just two fixtures share an address, they're named together. Where three or more do, this
+// asks for each of them, but not for each pair.
 pub spec fn has_each_overlap(found: [Conflict], fixtures: [Entry]) -> Bool {
   every a in fixtures {
-    every b in fixtures {
-      a.0 == b.0 or are_apart(a.1, b.1) or is_in_an_overlap(found, a.0)
-    }
+    every b in fixtures { a.0 == b.0 or is_named_where_shared(found, a, b) }
   }
 }
 

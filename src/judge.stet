@@ -75,13 +75,12 @@ fn overlaps(in_order: [Entry]) -> List<Conflict> {
         or (earlier.universe == reach.universe and earlier.last_address() <= reach.last_address())
     }
 
-    // Any two earlier fixtures that overlap are both named. So if the next one overlaps a fixture
-    // other than `furthest`, that one overlaps `furthest` too, and has been named already.
+    // Any two earlier fixtures are named wherever they overlap. So if the next one shares an
+    // address with one that isn't `furthest`, that shares it with `furthest` too, and is named
+    // already.
     invariant every i in 0..at {
       every j in 0..at {
-        i == j
-          or are_apart(in_order[i].1, in_order[j].1)
-          or faults.is_in_an_overlap(found, in_order[i].0)
+        i == j or faults.is_named_where_shared(found, in_order[i], in_order[j])
       }
     }
 

@@ -134,12 +134,22 @@ fn Model.faults(self) -> List<Fault> {
   found
 }
 
-fn overlapping(faults: [Fault]) -> Set<Text> {
-  Set.of(faults.filter(fault => fault.kind == "overlap").flat_map(fault => fault.fixtures))
+// Each light that's in an overlap, with each address that it shares.
+fn overlapping(faults: [Fault]) -> Set<(Text, Int)> {
+  var shared = Set<(Text, Int)>()
+  for fault in faults.filter(each => each.kind == "overlap") {
+    (some(first), some(last)) =
+      (fault.first_address, fault.last_address) else panic("an overlap has addresses")
+    for name in fault.fixtures {
+      for address in first..=last { shared.add((name, address)) }
+    }
+  }
+
+  shared
 }
 
 // The reply has to list each fault once, in any order, and nothing else. NOTES.md lets it leave out
-// some pairs of overlapping lights, so long as it names each light.
+// some pairs of overlapping lights, so long as it names each light at each address that it shares.
 fn expect_refusal(reply: Reply, faults: [Fault]) {
   is_forbidden = faults.any(fault => fault.kind is "locked" | "not_yours" | "may_not_lock")
   expect reply.status() == if is_forbidden { 403 } else { 409 }
