@@ -44,6 +44,8 @@
   same one, it may not list every pair of them.
 - A step that a visitor may not take gets one reason, the first of `locked`, `not_yours` and
   `may_not_lock`. The sheet is still judged as if it were taken, so a refusal may have both kinds.
-- A token can be revoked while the disk is full, as long as the store's small reserve lasts.
+- A token can be revoked while the disk is full, as long as the store's small reserve lasts. If the
+  disk takes no writes at all, revoking gets 507 or 503, and has to be sent again once it does. The
+  token still works until then.
 - A repatch that lists a fixture twice is refused with just those conflicts, and isn't judged further.
 - If two people change the same field of a fixture, and each change is safe, the later one stands.

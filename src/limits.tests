@@ -1,6 +1,6 @@
-// Each limit in NOTES.md, tried from both sides. test/full_sheet.stet tries the sheet's quotas.
+// Each limit in NOTES.md, tried from both sides. The scripts in test/ try the quotas.
 import json
-import server/scenarios
+import server/scenarios { wait }
 import ./venue { house, join, sheet_text, spot, with_circuits }
 
 with scenarios
@@ -51,5 +51,15 @@ test "a repatch may have 8 MiB, and any other body 64 KiB" {
     padded = body + " ".repeat(limit - body.size)
     expect house().post(path, padded + " ").status() == 413
     expect house().post(path, padded).status() == status
+  })
+}
+
+test "an idempotency key lasts a day" {
+  (later, status) = each((23h, 201), (25h, 409))
+  with_circuits(() => {
+    ann = join("ann", "visitor").with_header("idempotency-key", "k")
+    expect ann.post("/fixtures", spot("a", 1)).status() == 201
+    wait(later)
+    expect ann.post("/fixtures", spot("a", 1)).status() == status
   })
 }

@@ -1,7 +1,9 @@
 // A change that was acknowledged is never lost. main.tests tries that for a repatch, and these try
 // it for each of the other writes.
 import json { Json }
-import server/scenarios { TestClient, as_user, kill, main_host, power_loss, start }
+import server/scenarios {
+  DiskFault, TestClient, as_user, kill, main_host, power_loss, set_disk_fault, start, wait,
+}
 import ./venue { house, join, spot, with_circuits }
 
 with scenarios
@@ -94,6 +96,22 @@ test "a token can be revoked while the disk is full" {
     expect ann.post("/fixtures", spot("a", 1)).status() == 507
     expect house().delete("/crew/ann/token").status() == 204
     restart(true)
+    expect summary(ann) == "a1=1000 a2=1000 ann:revoked 401"
+  })
+}
+
+test "while no write reaches the disk, revoking a token fails, and its holder can only read" {
+  (fault, status) = each((DiskFault.full, 507), (DiskFault.error, 503))
+  with_circuits(() => {
+    ann = join("ann", "visitor")
+    set_disk_fault(fault)
+    expect house().delete("/crew/ann/token").status() == status
+    expect ann.post("/fixtures", spot("a", 1)).status() == status
+    expect ann.get("/sheet").status() == 200
+
+    set_disk_fault(:ok)
+    wait(1m)
+    expect house().delete("/crew/ann/token").status() == 204
     expect summary(ann) == "a1=1000 a2=1000 ann:revoked 401"
   })
 }
