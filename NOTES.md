@@ -7,6 +7,9 @@
   a tour has left. They may lock one too, and then its owner can't change it either.
 - **What if a circuit's limit is lowered below its load?** It's refused, since the sheet would be
   overloaded. The lights have to be moved off first.
+- **Should a visitor have a limited share?** Here it's first come, first served. One visitor can take
+  all of the spare watts, or all 10,000 places on the sheet, and then even house staff can't add a
+  fixture until they remove some. The alternative is an allowance for each visitor.
 
 ## What must always hold
 1. No two fixtures ever share an address, even when two people save at once.

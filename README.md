@@ -94,8 +94,9 @@ tables and for saving changes one at a time, and sign-in's word for who is calli
   or has the route's success status if there are none. The proof stops there, before the library
   saves the change and sends the reply. It also leaves out a request that fails, as with a 404.
 
-**Proved of the two reads:** what `GET /sheet` and `GET /fixtures/:name` work out for their replies,
-including a 404, doesn't depend on the crew list or on anyone's token. A fixture does show its owner.
+**Proved of the two reads:** `GET /sheet` and `GET /fixtures/:name` get their replies from
+`sheet_view` and `find`, whose answers, including a 404, don't depend on the crew list or on anyone's
+token. That the routes add nothing to those answers is only tested. A fixture does show its owner.
 
 **Only tested:**
 - That a token signs in the right person with the right role, stops working once it's revoked or
