@@ -1,15 +1,10 @@
 # Notes
 
 ## Open questions about the spec
-- **Does a lock bind house staff too?** The spec only keeps visitors from the locked rig. So house
-  staff may change or remove a locked fixture without unlocking it, and a change leaves it locked.
-- **May house staff change a visitor's fixture?** Here they may, since someone has to clear up after
-  a tour has left. They may lock one too, and then its owner can't change it either.
-- **What if a circuit's limit is lowered below its load?** It's refused, since the sheet would be
-  overloaded. The lights have to be moved off first.
-- **Should a visitor have a limited share?** Here it's first come, first served. One visitor can take
-  all of the spare watts, or all 10,000 places on the sheet, and then even house staff can't add a
-  fixture until they remove some. The alternative is an allowance for each visitor.
+- **How large a reply should be kept for a retry?** Here it's 1,024 bytes, or about a dozen placed
+  lights, so that one person's 20,000 keys still take only 30 MB. A retry of a larger placing, such
+  as a tour's 48 lights, gets `already_done`, and `GET /sheet` shows where they went. Keeping more
+  would take more memory for each person, or fewer keys.
 
 ## What must always hold
 1. No two fixtures ever share an address, even when two people save at once.
@@ -23,6 +18,11 @@
 7. A change that was acknowledged is never lost.
 8. A fixture's `owner` is whoever added it, and never changes.
 9. A crew member's role is fixed, and their name is never given to anyone else.
+10. A placed light is in one of its group's universes and on one of its circuits, and never causes
+    an overlap, a spill or an overload, even when two people place at once.
+11. Placing is all or nothing, and alters no fixture that the request doesn't name.
+12. A preview changes nothing, and says just what saving would do.
+13. One visitor's kept replies never stop others from saving.
 
 ## Other rules
 - The name of a fixture, a circuit or a crew member is 1 to 64 lower-case letters, digits, hyphens
@@ -32,9 +32,14 @@
   does an unknown field or a null. A bad name in a path gets 404.
 - There's no catalog of fixture types. Each fixture has its own `model`, `channels` and `watts`, and
   the service takes its owner's word for them.
-- A circuit may be loaded exactly to its limit. Every fixture counts at its full wattage.
+- A circuit may be loaded exactly to its limit. Every fixture counts at its full wattage. A limit
+  can't be lowered below its load.
+- House staff may change or remove a locked fixture without unlocking it, and a change leaves it
+  locked. They may change or lock a visitor's fixture too, and then its owner can't change it.
+- Visitors have no allowance, so one of them may take all of the spare watts or places.
 - A sheet holds up to 10,000 fixtures and 10,000 circuits. Going over gets 409, with a message and no
-  list of conflicts. A repatch may have 20,000 entries in 8 MiB, and any other body 64 KiB.
+  list of conflicts. A repatch or its preview may have 20,000 entries in 8 MiB, counting the lights
+  in its groups, and any other body 64 KiB.
 - An `idempotency-key` lasts a day, and each person may have 20,000 at a time. After that, their
   writes with a new key get 429, and those with no key still work.
 - A token is never sent twice, so repeating a request that made one gets 409 `already_done`. If its
@@ -52,3 +57,7 @@
   token still works until then.
 - A repatch that lists a fixture twice is refused with just those conflicts, and isn't judged further.
 - If two people change the same field of a fixture, and each change is safe, the later one stands.
+- A group may have no lights, and its circuits still have to exist. It may list a universe or a
+  circuit twice, which changes nothing.
+- A wish that can't be met isn't a conflict, even if it would run past address 512.
+- If a repatch's other lists overload a circuit, no light is placed on it, even one of 0 watts.
