@@ -41,10 +41,12 @@ pub spec fn may_change(tx: Tx, was: Fixture?, now: Fixture?) -> Bool {
   tx.role == 2 or (is_theirs and now?.locked != true)
 }
 
-// Returns why the caller may not turn `was` into `now`, or none if they may. `was` is none for a
-// fixture that's being added, and `now` for one that's being removed.
-pub fn denial(tx: Tx, name: Str, was: Fixture?, now: Fixture?) -> Conflict? {
-  claim (result is none) == may_change(tx, was, now)
+// Returns why the caller may not take a step, or none if they may. `was` is none for a fixture
+// that's being added.
+pub fn denial(tx: Tx, name: Str, was: Fixture?, leaves_locked: Bool) -> Conflict? {
+  claim every now: Fixture? {
+    if (now?.locked == true) == leaves_locked { (result is none) == may_change(tx, was, now) }
+  }
 
   if is_house(tx) { return none }
   if was is some(fixture) {
@@ -52,6 +54,6 @@ pub fn denial(tx: Tx, name: Str, was: Fixture?, now: Fixture?) -> Conflict? {
     if fixture.owner != tx.user_id { return :not_yours(Named { fixture: name }) }
   }
 
-  if now is some(fixture) and fixture.locked { return :may_not_lock(Named { fixture: name }) }
+  if leaves_locked { return :may_not_lock(Named { fixture: name }) }
   none
 }

@@ -7,6 +7,9 @@ pub type Conflict =
   | past_end(PastEnd)
   | overload(Overload)
   | unknown_circuit(UnknownCircuit)
+  | no_address(Named)
+  | no_power(Named)
+  | no_such_circuit(NoSuchCircuit)
   | name_taken(Named)
   | unknown_fixture(Named)
   | repeated(Named)
@@ -23,6 +26,7 @@ pub data PastEnd { fixture: Text, universe: Int, last_address: Int }
 // `fixtures` is all that would be on the circuit.
 pub data Overload { circuit: Text, limit_watts: Int, load_watts: Int, fixtures: List<Text> }
 pub data UnknownCircuit { fixture: Text, circuit: Text }
+pub data NoSuchCircuit { circuit: Text }
 pub data Named { fixture: Text }
 
 // This has the same `error` and `message` as every other failure's response.

@@ -97,8 +97,8 @@ fn show(_: SignedIn<Text>, request: Request, name: Name) -> FixtureView {
 }
 
 fn add(patcher: Patcher, request: Request, new: NewFixture) -> Response {
-  claim before plan.apply(_, _, steps) {
-    steps.size == 1 and steps.get(new.name) == Action.add(new)
+  claim before plan.apply(_, _, steps, groups) {
+    groups.is_empty() and steps.size == 1 and steps.get(new.name) == Action.add(new)
   }
 
   database.write(request, patcher.caller, (current, tx) => {
@@ -113,8 +113,8 @@ fn add(patcher: Patcher, request: Request, new: NewFixture) -> Response {
 }
 
 fn change(patcher: Patcher, request: Request, name: Name, edits: Edits) -> Response {
-  claim before plan.apply(_, _, steps) {
-    steps.size == 1 and steps.get(name) == Action.change(edits)
+  claim before plan.apply(_, _, steps, groups) {
+    groups.is_empty() and steps.size == 1 and steps.get(name) == Action.change(edits)
   }
 
   database.write(request, patcher.caller, (current, tx) => {
@@ -130,7 +130,9 @@ fn change(patcher: Patcher, request: Request, name: Name, edits: Edits) -> Respo
 }
 
 fn remove(patcher: Patcher, request: Request, name: Name) -> Response {
-  claim before plan.apply(_, _, steps) { steps.size == 1 and steps.get(name) == Action.remove }
+  claim before plan.apply(_, _, steps, groups) {
+    groups.is_empty() and steps.size == 1 and steps.get(name) == Action.remove
+  }
 
   database.write(request, patcher.caller, (current, tx) => {
     claim if succeeds {

@@ -1,6 +1,7 @@
 // Each limit in NOTES.md, tried from both sides. The scripts in test/ try the quotas.
 import json
 import server/scenarios { wait }
+import ./tour { group, light, placing }
 import ./venue { house, join, sheet_text, spot, with_circuits }
 
 with scenarios
@@ -41,6 +42,21 @@ test "a repatch may have 20,000 entries in its three lists together" {
   with_circuits(() => {
     body = `{"add":[` + spot("a", 1) + `],"change":[{"name":"a"}],"remove":` + names + "}"
     expect house().post("/repatch", body).status() == status
+  })
+}
+
+test "the lights in a repatch's groups count toward its 20,000 entries" {
+  (moved, status) = each((19_998, 409), (19_999, 400))
+  moves = group([1], ["a1"], move: List<Str>.filled(moved, "a"))
+  body = placing([moves, group([1], ["a1"], add: [light("a", 1, 0)])], `"remove":["a"],`)
+  with_circuits(() => { expect house().post("/repatch", body).status() == status })
+}
+
+test "a repatch may have 100 groups, each with 100 universes and 100 circuits" {
+  (count, status) = each((100, 200), (101, 400))
+  widest = group(List.filled_by(100, at => at), List<Str>.filled(100, "a1"))
+  with_circuits(() => {
+    expect house().post("/repatch", placing(List.filled(count, widest))).status() == status
   })
 }
 

@@ -5,6 +5,7 @@ import server/saved_state { Tx }
 import ./access
 import ./conflict { Conflict, Named }
 import ./faults
+import ./placing { Group, Light, NewLight }
 import ./sheet { Address, ChannelCount, Fixture, Model, Name, Universe, Watts }
 import ./state { Fixtures, State }
 
@@ -32,9 +33,15 @@ pub data Edits {
 
 pub Edits is Json { null_is_none = false }
 
-pub type Action = add(NewFixture) | change(Edits) | remove
+// The last two leave it to the service to find a place. `group` is their group's position.
+pub type Action =
+  | add(NewFixture)
+  | change(Edits)
+  | remove
+  | move(group: Size)
+  | place(NewLight, group: Size)
 
-// What to do with each fixture, by its name.
+// What to do with each fixture, by its name. Lights are placed in the order that they have here.
 pub type Plan = Map<Text, Action>
 
 pub fn of_one(name: Str, take action: Action) -> Plan {
@@ -44,7 +51,13 @@ pub fn of_one(name: Str, take action: Action) -> Plan {
 }
 
 // Whether `now` is what the action asks for, if the fixture was `was`.
-spec fn is_as_asked(action: Action?, caller: Str, was: Fixture?, now: Fixture?) -> Bool {
+spec fn is_as_asked(
+  action: Action?,
+  groups: [Group],
+  caller: Str,
+  was: Fixture?,
+  now: Fixture?,
+) -> Bool {
   match action {
     none => now == was
     some(:remove) => was is not none and now is none
@@ -64,17 +77,41 @@ spec fn is_as_asked(action: Action?, caller: Str, was: Fixture?, now: Fixture?) 
       and it.address == (edits.address else before.address)
       and it.circuit == (edits.circuit else before.circuit)
       and it.locked == (edits.locked else before.locked)
+    some(:move(group)) => was is some(before)
+      and now is some(it)
+      and is_in_group(it, groups, group)
+      and (it.model, it.channels, it.watts) == (before.model, before.channels, before.watts)
+      and (it.owner, it.locked) == (before.owner, before.locked)
+    some(:place(new, group)) => was is none
+      and now is some(it)
+      and is_in_group(it, groups, group)
+      and it.owner == caller
+      and (it.model, it.channels, it.watts) == (new.model, new.channels, new.watts)
+      and it.locked == new.locked
   }
 }
 
-spec fn is_fair_step(action: Action?, tx: Tx, was: Fixture?, now: Fixture?) -> Bool {
-  is_as_asked(action, tx.user_id, was, now) and (action is none or access.may_change(tx, was, now))
+spec fn is_in_group(fixture: Fixture, groups: [Group], at: Int) -> Bool {
+  groups.get(at) is some(group)
+    and group.universes.has(fixture.universe)
+    and group.circuits.has(fixture.circuit)
+}
+
+spec fn is_fair_step(
+  action: Action?,
+  groups: [Group],
+  tx: Tx,
+  was: Fixture?,
+  now: Fixture?,
+) -> Bool {
+  is_as_asked(action, groups, tx.user_id, was, now)
+    and (action is none or access.may_change(tx, was, now))
 }
 
 // Whether the plan turns `before` into `after`, by steps that the caller may take.
-spec fn leads_to(plan: Plan, tx: Tx, before: Fixtures, after: Fixtures) -> Bool {
+spec fn leads_to(plan: Plan, groups: [Group], tx: Tx, before: Fixtures, after: Fixtures) -> Bool {
   every name: Text {
-    is_fair_step(plan.get(name), tx, before.row(name), after.row(name))
+    is_fair_step(plan.get(name), groups, tx, before.row(name), after.row(name))
   }
 }
 
@@ -88,13 +125,14 @@ spec fn is_refusal_of(
 ) -> Bool {
   is_visitor = tx.role != 2
   match (conflict, action, was) {
-    (:name_taken(it), :add(_), some(_)) => it.fixture == name
-    (:unknown_fixture(it), :change(_) | :remove, none) => it.fixture == name
-    (:locked(it), :change(_) | :remove, some(fixture)) =>
+    (:name_taken(it), :add(_) | :place(_, _), some(_)) => it.fixture == name
+    (:unknown_fixture(it), :change(_) | :remove | :move(_), none) => it.fixture == name
+    (:locked(it), :change(_) | :remove | :move(_), some(fixture)) =>
       it.fixture == name and is_visitor and fixture.locked
-    (:not_yours(it), :change(_) | :remove, some(fixture)) =>
+    (:not_yours(it), :change(_) | :remove | :move(_), some(fixture)) =>
       it.fixture == name and is_visitor and not fixture.locked and fixture.owner != tx.user_id
     (:may_not_lock(it), :add(new), none) => it.fixture == name and is_visitor and new.locked
+    (:may_not_lock(it), :place(new, _), none) => it.fixture == name and is_visitor and new.locked
     (:may_not_lock(it), :change(edits), some(fixture)) => it.fixture == name
       and is_visitor
       and not fixture.locked
@@ -109,30 +147,61 @@ spec fn refuses_a_step(conflict: Conflict, plan: Plan, tx: Tx, before: Fixtures)
 }
 
 // Whether `now` is what the action would leave, whoever asked. Adding a fixture that's there, or
-// changing one that isn't, would leave it as it was.
-spec fn would_leave(action: Action?, caller: Str, was: Fixture?, now: Fixture?) -> Bool {
-  is_possible = (action is some(:add(_))) == (was is none)
-  if is_possible { is_as_asked(action, caller, was, now) } else { now == was }
+// changing one that isn't, would leave it as it was. A light that finds no place is left off.
+spec fn would_leave(
+  action: Action?,
+  groups: [Group],
+  caller: Str,
+  was: Fixture?,
+  now: Fixture?,
+) -> Bool {
+  if not is_possible(action, was) { return now == was }
+  is_as_asked(action, groups, caller, was, now) or is_unplaced(action, was, now)
 }
 
-// Whether `found` has each step that has to be refused, each fault of the sheet that the plan would
-// leave, and nothing else.
+spec fn is_possible(action: Action?, was: Fixture?) -> Bool {
+  (action is some(:add(_) | :place(_, _))) == (was is none)
+}
+
+spec fn is_unplaced(action: Action?, was: Fixture?, now: Fixture?) -> Bool {
+  action is some(:move(_) | :place(_, _)) and is_possible(action, was) and now is none
+}
+
+// Whether the conflict is about a light that `after` has no place for.
+spec fn is_shortfall(conflict: Conflict, plan: Plan, before: Fixtures, after: Fixtures) -> Bool {
+  conflict is :no_address(it) | :no_power(it)
+    and is_unplaced(plan.get(it.fixture), before.row(it.fixture), after.row(it.fixture))
+}
+
+// Whether `found` has each step that has to be refused, each missing circuit that a group lists,
+// each light with no place, each fault of the sheet that the plan would leave, and nothing else.
 spec fn names_the_conflicts(
   found: [Conflict],
   plan: Plan,
+  groups: [Group],
   tx: Tx,
   before: State,
   after: Fixtures,
 ) -> Bool {
   (every name: Text {
-    would_leave(plan.get(name), tx.user_id, before.fixtures.row(name), after.row(name))
+    would_leave(plan.get(name), groups, tx.user_id, before.fixtures.row(name), after.row(name))
   })
     and (every conflict: Conflict {
       if refuses_a_step(conflict, plan, tx, before.fixtures) { found.has(conflict) }
     })
+    and (every conflict: Conflict {
+      if placing.is_missing_circuit(conflict, before.circuits, groups) { found.has(conflict) }
+    })
+    and (every name: Text {
+      if is_unplaced(plan.get(name), before.fixtures.row(name), after.row(name)) {
+        placing.names_as_short(found, name)
+      }
+    })
     and faults.has_each(found, after.entries(), before.circuits.contents())
     and every conflict in found {
       refuses_a_step(conflict, plan, tx, before.fixtures)
+        or placing.is_missing_circuit(conflict, before.circuits, groups)
+        or is_shortfall(conflict, plan, before.fixtures, after)
         or faults.is_true_of(conflict, after.entries(), before.circuits.contents())
     }
 }
@@ -143,19 +212,21 @@ proof fn same_rows_same_entries(a: Fixtures, b: Fixtures) {
 }
 
 // Carries out the whole plan, or changes nothing and returns the conflicts.
-pub fn apply(edit current: State, tx: Tx, plan: Plan) -> List<Conflict> {
+pub fn apply(edit current: State, tx: Tx, plan: Plan, groups: [Group] = []) -> List<Conflict> {
   claim fails == (tx.role < 1)
   claim identical(current, State { ..old current, fixtures: current.fixtures })
   claim if succeeds and result.is_empty() {
-    leads_to(plan, tx, old current.fixtures, current.fixtures)
+    leads_to(plan, groups, tx, old current.fixtures, current.fixtures)
   } else {
     identical(current, old current)
   }
 
   // Only the sheet that it would leave behind counts, so a swap is never refused on the way.
+  // Placing takes the first fit, so it may miss a sheet that would be safe.
   claim every after: Fixtures {
     if succeeds
-        and leads_to(plan, tx, old current.fixtures, after)
+        and groups.is_empty()
+        and leads_to(plan, groups, tx, old current.fixtures, after)
         and state.is_safe(after, current.circuits) {
       result.is_empty()
     }
@@ -163,30 +234,22 @@ pub fn apply(edit current: State, tx: Tx, plan: Plan) -> List<Conflict> {
 
   // A refusal names all that's wrong with the plan, and nothing that isn't.
   claim if succeeds {
-    any after: Fixtures { names_the_conflicts(result, plan, tx, old current, after) }
+    any after: Fixtures {
+      names_the_conflicts(result, plan, groups, tx, old current, after)
+    }
   }
 
   access.require_patcher(tx)
   var draft = copy current.fixtures, found = List<Conflict>()
   for name, action in plan {
-    // Only the fixtures that the loop has reached differ, each by a fair step unless one is
-    // refused.
+    // Only the fixtures that the loop has reached differ.
     invariant every other: Text {
       (asked, was) = (plan.get(other), current.fixtures.row(other))
-      if _rest.has(other) or asked is none {
+      if _rest.has(other) {
         draft.row(other) == was
       } else {
-        not found.is_empty() or is_fair_step(asked, tx, was, draft.row(other))
+        would_leave(asked, [], tx.user_id, was, draft.row(other))
       }
-    }
-
-    invariant every after: Fixtures {
-      if leads_to(plan, tx, current.fixtures, after) { found.is_empty() }
-    }
-
-    invariant every other: Text {
-      _rest.has(other)
-        or would_leave(plan.get(other), tx.user_id, current.fixtures.row(other), draft.row(other))
     }
 
     invariant every conflict in found { refuses_a_step(conflict, plan, tx, current.fixtures) }
@@ -202,32 +265,31 @@ pub fn apply(edit current: State, tx: Tx, plan: Plan) -> List<Conflict> {
     if take_step(edit draft, tx, name, action) is some(refusal) { found.push(refusal) }
   }
 
-  // The draft is the only sheet that the plan can lead to.
+  lights = plan.filter_map((name, action) => light_of(current.fixtures, tx.user_id, name, action))
+  found.append(placing.missing_circuits(current.circuits, groups))
+  found.append(placing.place(edit draft, current.circuits, groups, lights))
+
+  // With no groups, the draft is the only sheet that the plan can lead to.
   prove every after: Fixtures {
-    if leads_to(plan, tx, current.fixtures, after) { identical(after.entries(), draft.entries()) }
+    if groups.is_empty() and leads_to(plan, groups, tx, current.fixtures, after) {
+      identical(after.entries(), draft.entries())
+    }
   } by {
     same_rows_same_entries(after, draft)
   }
 
   found.append(state.conflicts(draft, current.circuits))
-  prove names_the_conflicts(found, plan, tx, current, draft)
+  prove names_the_conflicts(found, plan, groups, tx, current, draft)
   if found.is_empty() { current.fixtures = draft }
   found
 }
 
 // A step that the caller may not take still goes into the draft. Otherwise a swap with a locked
-// fixture would also be blamed for an overlap that it wouldn't cause.
+// fixture would also be blamed for an overlap that it wouldn't cause. A light that's to be
+// placed stays off the draft for now.
 fn take_step(edit draft: Fixtures, tx: Tx, name: Str, action: Action) -> Conflict? {
   claim every other: Text { other == name or draft.row(other) == (old draft).row(other) }
-  claim if result is none {
-    is_fair_step(action, tx, (old draft).row(name), draft.row(name))
-  }
-
-  claim every now: Fixture? {
-    if is_fair_step(action, tx, (old draft).row(name), now) { result is none }
-  }
-
-  claim would_leave(action, tx.user_id, (old draft).row(name), draft.row(name))
+  claim would_leave(action, [], tx.user_id, (old draft).row(name), draft.row(name))
   claim every conflict: Conflict {
     (result == conflict) == is_refusal_of(conflict, name, action, tx, (old draft).row(name))
   }
@@ -236,13 +298,24 @@ fn take_step(edit draft: Fixtures, tx: Tx, name: Str, action: Action) -> Conflic
   now: Fixture? = match (action, was) {
     (:add(new), none) => new.owned_by(tx.user_id)
     (:change(edits), some(fixture)) => edits.applied_to(fixture)
-    (:remove, some(_)) => none
-    (:add(_), some(_)) => return :name_taken(Named { fixture: name })
-    (:change(_) | :remove, none) => return :unknown_fixture(Named { fixture: name })
+    (:remove | :move(_), some(_)) | (:place(_, _), none) => none
+    (:add(_) | :place(_, _), some(_)) => return :name_taken(Named { fixture: name })
+    (:change(_) | :remove | :move(_), none) => return :unknown_fixture(Named { fixture: name })
   }
 
   if now is some(fixture) { draft.put(name, fixture) } else { draft.remove(name) }
-  access.denial(tx, name, was, now)
+  leaves_locked = if action is :place(new, _) { new.locked } else { now?.locked == true }
+  access.denial(tx, name, was, leaves_locked)
+}
+
+// Returns the light that the action needs a place for. There's none if its name is taken or
+// unknown.
+fn light_of(fixtures: Fixtures, caller: Str, name: Str, action: Action) -> Light? {
+  match action {
+    :move(group) => Light.lifted(name, group, try fixtures.get(name))
+    :place(new, group) if not fixtures.has(name) => Light.added(name, group, new, caller)
+    :place(_, _) | :add(_) | :change(_) | :remove => none
+  }
 }
 
 fn NewFixture.owned_by(self, owner: Str) -> Fixture {

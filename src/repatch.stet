@@ -1,13 +1,14 @@
-// The route that adds, changes and removes many fixtures at once.
+// The route that adds, changes, removes and places many fixtures at once.
 import format
 import json { Json }
 import server/http { Request, Response }
 import server/verbs { Verbs }
 import ./access { Patcher }
 import ./conflict { Conflict, Named }
+import ./placing { Group }
 import ./plan { Action, Edits, NewFixture, Plan }
-import ./sheet { Name }
-import ./state { database }
+import ./sheet { Fixture, Name }
+import ./state { Fixtures, database }
 
 // One request has room for a full sheet.
 pub fn add_routes(edit router: http.Router<Text>) {
@@ -18,38 +19,72 @@ pub fn add_routes(edit router: http.Router<Text>) {
 
 data Change is Json { name: Name, edits: format.Flat<Edits> }
 
+type Groups = List<Group> where it.size <= 100, "can't have more than 100 groups"
+
 data Repatch is Json {
   add: List<NewFixture> = [],
   change: List<Change> = [],
   remove: List<Name> = [],
-} where add.size + change.size + remove.size <= 20_000, "can't have more than 20,000 fixtures"
+  place: Groups = [],
+}
+  where add.size + change.size + remove.size + light_count(place) <= 20_000,
+    "can't have more than 20,000 fixtures"
 
-data Counts is Json { added: Int, changed: Int, removed: Int }
+fn light_count(groups: [Group]) -> Int { groups.sum(group => group.move.size + group.add.size) }
+
+// `placed` is left out if the repatch has no groups.
+data Summary is Json { added: Int, changed: Int, removed: Int, placed: List<Placed>? }
+data Placed is Json { name: Text, universe: Int, address: Int, last_address: Int, circuit: Text }
 
 fn repatch(patcher: Patcher, request: Request, asked: Repatch) -> Response {
-  claim before plan.apply(_, _, planned) { asked.is_planned_by(planned) }
+  claim before plan.apply(_, _, planned, groups) {
+    asked.is_planned_by(planned) and groups == asked.place
+  }
+
   claim if succeeds and asked.to_plan().1 is [_, ..] {
     conflict.is_refusal(result, asked.to_plan().1)
   }
 
   (steps, repeats) = asked.to_plan()
   if not repeats.is_empty() { return conflict.refusal(repeats) }
-  counts = Counts { added: asked.add.size, changed: asked.change.size, removed: asked.remove.size }
   database.write(request, patcher.caller, (current, tx) => {
     claim if succeeds {
       last plan.apply returned named and conflict.reports(result, named, 200)
     }
 
-    found = plan.apply(edit current, tx, steps)
+    found = plan.apply(edit current, tx, steps, asked.place)
     if not found.is_empty() { return conflict.refusal(found) }
-    http.json_of(200, counts)
+    http.json_of(200, asked.summary(steps, current.fixtures))
   })
+}
+
+// The places are read back from the sheet that the repatch left.
+fn Repatch.summary(self, steps: Plan, fixtures: Fixtures) -> Summary {
+  placed = steps.filter_map((name, action) => {
+    if action is :move(_) | :place(_, _) { place_of(fixtures, name) } else { none }
+  })
+
+  Summary {
+    added: @add.size + @place.sum(group => group.add.size),
+    changed: @change.size + @place.sum(group => group.move.size),
+    removed: @remove.size,
+    placed: if @place.is_empty() { none } else { placed },
+  }
+}
+
+fn place_of(fixtures: Fixtures, name: Str) -> Placed {
+  fixture = fixtures.get(name) else panic("a light that was placed is on the sheet")
+  Fixture { universe, address, circuit, .. } = fixture
+  Placed { name, universe, address, last_address: fixture.last_address(), circuit }
 }
 
 spec fn Repatch.times_listed(self, name: Text) -> Int {
   @add.count(new => new.name == name)
     + @change.count(change => change.name == name)
     + @remove.count(each => each == name)
+    + @place.sum(group => {
+      group.move.count(each => each == name) + group.add.count(new => new.name == name)
+    })
 }
 
 // Whether the plan has every entry that was sent, as it was sent, and no others.
@@ -57,11 +92,15 @@ spec fn Repatch.is_planned_by(self, steps: Plan) -> Bool {
   (every new in @add { steps.get(new.name) == Action.add(new) })
     and (every change in @change { steps.get(change.name) == Action.change(change.edits.value) })
     and (every name in @remove { steps.get(name) == Action.remove })
+    and (every at in 0..@place.size {
+      (every name in @place[at].move { steps.get(name) == Action.move(at) })
+        and every new in @place[at].add { steps.get(new.name) == Action.place(new, at) }
+    })
     and every name: Text { steps.has(name) == (@times_listed(name) > 0) }
 }
 
-// Also returns a conflict for each fixture that's listed more than once. A repatch has no order, so
-// there would be no telling which of its entries was meant.
+// Also returns a conflict for each fixture that's listed more than once. Its lists have no order,
+// so there would be no telling which of its entries was meant.
 fn Repatch.to_plan(self) -> (Plan, List<Conflict>) {
   claim if result.1.is_empty() { @is_planned_by(result.0) }
   claim every conflict in result.1 { conflict is :repeated(_) }
@@ -72,6 +111,7 @@ fn Repatch.to_plan(self) -> (Plan, List<Conflict>) {
   listed = @add.map(new => (new.name, Action.add(new)))
     + @change.map(change => (change.name, Action.change(change.edits.value)))
     + @remove.map(name => (name, Action.remove))
+    + placing_steps(@place)
 
   spec entries = listed
   prove every name: Text {
@@ -97,4 +137,15 @@ fn Repatch.to_plan(self) -> (Plan, List<Conflict>) {
   }
 
   (steps, repeated.map(name => Conflict.repeated(Named { fixture: name })))
+}
+
+// These are in the lights' order: group by group, with moves before adds.
+fn placing_steps(groups: [Group]) -> List<(Name, Action)> {
+  var steps = List<(Name, Action)>()
+  for at, group in groups {
+    steps.append(group.move.map(name => (name, Action.move(at))))
+    steps.append(group.add.map(new => (new.name, Action.place(new, at))))
+  }
+
+  steps
 }
