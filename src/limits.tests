@@ -1,6 +1,6 @@
 // Each limit in NOTES.md, tried from both sides. The scripts in test/ try the quotas.
 import json
-import server/scenarios { wait }
+import server/scenarios { kill, start, wait }
 import ./tour { group, light, placing }
 import ./venue { house, join, sheet_text, spot, with_circuits }
 
@@ -77,5 +77,30 @@ test "an idempotency key lasts a day" {
     expect ann.post("/fixtures", spot("a", 1)).status() == 201
     wait(later)
     expect ann.post("/fixtures", spot("a", 1)).status() == status
+  })
+}
+
+test "a retry gets a reply of up to 1,024 bytes again, and never places again" {
+  (size, status) = each((1024, 200), (1025, 409))
+  lights = List.filled_by(12, at => light("{at}", 1, 0))
+  padded = lights + [light("z".repeat(size - 966), 1, 0)]
+  body = placing([group([1], ["a1"], add: padded)])
+  with_circuits(() => {
+    ann = join("ann", "visitor").with_header("idempotency-key", "k")
+    first = ann.post("/repatch", body)
+    expect first.status() == 200 and first.body.size == size
+
+    // With the lights gone, a retry that ran would bring them back.
+    names = json.parse(first.body).at("placed").items().map(it => it.at("name").text())
+    expect house().post("/repatch", json.object().put("remove", names).finish()).status() == 200
+    kill()
+    start([])
+    again = ann.post("/repatch", body)
+    expect again.status() == status and ann.get("/sheet").int_at("fixtures.size") == 0
+    expect if status == 200 {
+      again.body == first.body
+    } else {
+      again.text_at("error") == "already_done"
+    }
   })
 }

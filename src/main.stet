@@ -20,6 +20,10 @@ import ./state { database }
 // caller can take from the rest. It's enough to enter a full sheet, one row at a time.
 const store_options = saved_state.Options { max_idempotency_keys_per_caller: 20_000 }
 
+// This is the other half of that bound, since a reply can list a full sheet of placed lights. It
+// has room for the longest reply about one fixture.
+const max_kept_response = 1024
+
 fn add_routes(edit router: http.Router<Text>) {
   // Only the health check can be called without a token.
   claim before http.Router.adds(_, route, _) {
@@ -54,6 +58,7 @@ fn main() {
   house_tokens = config.tokens_from_env("HOUSE_TOKENS")
   http_config = http.Config {
     max_body: 65_536,
+    max_kept_response,
     staff_role: access.house_rank,
     logged_params: ["name"],
   }

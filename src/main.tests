@@ -4,7 +4,7 @@ import tasks
 import server/access_test { Customer }
 import server/request_search
 import server/scenarios { Reply, TestClient, as_user, power_loss, start, wait }
-import ./tour { group, light, placing }
+import ./tour { group, light, locked, placing }
 import ./venue { house, join, set_limit, sheet_text, spot, with_circuits }
 
 with scenarios
@@ -192,8 +192,9 @@ fn set_up_tour(name: Str) -> Customer {
   expect house().patch("/fixtures/{name}-2", `{"locked":true}`).status() == 200
   rig = spot("{name}-rig", 61, name, watts: 0, universe: universe).replace("}", `,"locked":true}`)
   expect house().post("/fixtures", rig).status() == 201
-  truss = group([universe], [name], ["{name}-1"], [light("{name}-4", 10, 0, 81)])
-  expect visitor.post("/repatch", placing([truss])).status() == 200
+  lights = [locked(light("{name}-4", 10, 0, 81)), light("{name}-5", 10, 0)]
+  truss = group([universe], [name], ["{name}-1", "{name}-2"], lights)
+  expect house().post("/repatch", placing([truss])).status() == 200
 
   Customer {
     people: [house(), visitor, stagehand],

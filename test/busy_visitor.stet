@@ -8,7 +8,8 @@ import web
 
 const house_token: Literal = "a-token-for-the-house-staff"
 
-data Repatch is Json { add: List<Fixture> }
+data Repatch is Json { add: List<Fixture> = [], place: List<Group> = [] }
+data Group is Json { universes: List<Int>, circuits: List<Text>, move: List<Text> }
 
 data Fixture is Json {
   name: Text,
@@ -32,13 +33,14 @@ fn fixture(number: Int, model: Str) -> Fixture {
   }
 }
 
-fn start() -> exec.Child {
+fn start(data: Setting) -> exec.Child {
   program = settings.program("PROGRAM") else panic("PROGRAM isn't set")
   options = exec.Start {
     output: :pipe,
     error: :discard,
     settings: [
       exec.EnvVar { name: "HOUSE_TOKENS", value: "hal:{house_token}" },
+      exec.EnvVar { name: "DATA", value: data },
       exec.EnvVar { name: "STET_MEMORY", value: "128M" },
     ],
     overrides: exec.any_environment(),
@@ -77,6 +79,13 @@ fn touch(api: web.Client, key: Str?) -> Int {
   send(api, "PATCH", "/fixtures/{long_name(0)}", "\{}", key)
 }
 
+// This moves the first lights to where they are already, and its reply lists each of them.
+fn place(api: web.Client, count: Int, key: Str) -> Int {
+  move = List.filled_by(count, number => long_name(number))
+  group = Group { universes: [0], circuits: [long_name(0)], move }
+  send(api, "POST", "/repatch", json.encode(Repatch { place: [group] }), key)
+}
+
 // Sends writes with new keys until they're refused, and returns how many were accepted.
 fn use_up_keys(api: web.Client) -> Int {
   counts = tasks.map_index(16, task => {
@@ -91,8 +100,8 @@ fn use_up_keys(api: web.Client) -> Int {
 }
 
 // Leaves room for two more fixtures.
-fn fill_sheet(api: web.Client) {
-  for first in 1..9_998 by 100 {
+fn fill_sheet(api: web.Client, from: Int) {
+  for first in from..9_998 by 100 {
     add = List.filled_by(min(100, 9_998 - first), at => fixture(first + at, "💡".repeat(100)))
     check("a repatch with no key", send(api, "POST", "/repatch", json.encode(Repatch { add })), 200)
   }
@@ -102,8 +111,8 @@ fn add_one(api: web.Client, number: Int, key: Str? = none) -> Int {
   send(api, "POST", "/fixtures", json.encode(fixture(number, "PAR")), key)
 }
 
-fn main() {
-  var server = start()
+fn flood_with_changes() {
+  var server = start("changes")
   house = client(house_token)
   check("a circuit", send(house, "PUT", "/circuits/{long_name(0)}", `{"limit_watts":0}`), 201)
   (ann, bo) = (join(house, long_name(0)), join(house, "bo"))
@@ -119,9 +128,41 @@ fn main() {
   check("a new key", touch(ann, "new"), 429)
   check("a repeat", touch(ann, "0-0"), 200)
 
-  fill_sheet(ann)
+  fill_sheet(ann, 1)
   _ = exec.stop(server, :kill, 0s)
-  server = start()
+  server = start("changes")
   check("Bo's fixture after a restart", add_one(bo, 9_999, "k"), 201)
   if exec.stop(server, :term, 10s) is not :exited(0) { panic("the server didn't stop cleanly") }
+}
+
+// Places 48 lights under each new key, but one fewer from then on whenever the reply isn't kept.
+// Returns how many keys were accepted.
+fn keep_longest_replies(api: web.Client, task: Int) -> Int {
+  var lights = 48
+  for count in 0..10_000 {
+    if place(api, lights, "{task}-{count}") != 200 { return count }
+    if place(api, lights, "{task}-{count}") != 200 { lights -= 1 }
+  }
+
+  panic("the keys never ran out")
+}
+
+// A tour's 48 lights make a reply of 10 KB, so 20,000 of those would take 200 MB.
+fn flood_with_placings() {
+  server = start("placings")
+  house = client(house_token)
+  check("a circuit", send(house, "PUT", "/circuits/{long_name(0)}", `{"limit_watts":0}`), 201)
+  (ann, bo) = (join(house, "ann"), join(house, "bo"))
+  for number in 0..48 { check("one of Ann's lights", add_one(ann, number), 201) }
+
+  accepted = tasks.map_index(16, task => keep_longest_replies(ann, task)).sum()
+  fill_sheet(ann, 48)
+  check("Bo's fixture after the placings", add_one(bo, 9_998, "k"), 201)
+  if accepted != 20_000 { panic("{accepted} keys were accepted") }
+  if exec.stop(server, :term, 10s) is not :exited(0) { panic("the server didn't stop cleanly") }
+}
+
+fn main() {
+  flood_with_changes()
+  flood_with_placings()
 }
