@@ -5,6 +5,9 @@
   lights, so that one person's 20,000 keys still take only 30 MB. A retry of a larger placing, such
   as a tour's 48 lights, gets `already_done`, and `GET /sheet` shows where they went. Keeping more
   would take more memory for each person, or fewer keys.
+- **Should a preview foresee a disk that's full or failing?** It can't without writing, so here it
+  gives what a working disk would, though the real request gets 507 or 503. It does foresee the
+  quotas on the sheet. It ignores keys, so it doesn't foresee a 429 for having too many of those.
 
 ## What must always hold
 1. No two fixtures ever share an address, even when two people save at once.

@@ -8,4 +8,5 @@ limits src/main.stet
   may edit ($DATA or data) including $MORE_DATA
   nobody may use saved_state.Tx.skip_proof
   // With either of these, a route could acknowledge a change and save nothing.
-  nobody may use saved_state.Tx.rollback, saved_state.Tx.dry_run
+  nobody may use saved_state.Tx.rollback
+  only src/preview may use saved_state.Tx.dry_run

@@ -13,6 +13,7 @@ import ./access
 import ./circuits
 import ./crew
 import ./fixtures
+import ./preview
 import ./repatch
 import ./state { database }
 
@@ -34,6 +35,7 @@ fn add_routes(edit router: http.Router<Text>) {
   crew.add_routes(edit router)
   fixtures.add_routes(edit router)
   repatch.add_routes(edit router)
+  preview.add_routes(edit router)
   router.health("/healthz", () => true)
 }
 

@@ -194,7 +194,9 @@ fn set_up_tour(name: Str) -> Customer {
   expect house().post("/fixtures", rig).status() == 201
   lights = [locked(light("{name}-4", 10, 0, 81)), light("{name}-5", 10, 0)]
   truss = group([universe], [name], ["{name}-1", "{name}-2"], lights)
-  expect house().post("/repatch", placing([truss])).status() == 200
+  for path in ["/repatch/preview", "/repatch"] {
+    expect house().post(path, placing([truss])).status() == 200
+  }
 
   Customer {
     people: [house(), visitor, stagehand],

@@ -2,26 +2,27 @@
 import format
 import json { Json }
 import server/http { Request, Response }
+import server/saved_state { Tx }
 import server/verbs { Verbs }
 import ./access { Patcher }
 import ./conflict { Conflict, Named }
 import ./placing { Group }
 import ./plan { Action, Edits, NewFixture, Plan }
 import ./sheet { Fixture, Name }
-import ./state { Fixtures, database }
+import ./state { Fixtures, State, database }
 
 // One request has room for a full sheet.
+pub const options = http.Options { max_body: 8 << 20, cpu: 2s }
+
 pub fn add_routes(edit router: http.Router<Text>) {
-  router.with(http.Options { max_body: 8 << 20, cpu: 2s }, group => {
-    group.write("POST /repatch", repatch)
-  })
+  router.with(options, group => group.write("POST /repatch", repatch))
 }
 
-data Change is Json { name: Name, edits: format.Flat<Edits> }
+pub data Change is Json { name: Name, edits: format.Flat<Edits> }
 
 type Groups = List<Group> where it.size <= 100, "can't have more than 100 groups"
 
-data Repatch is Json {
+pub data Repatch is Json {
   add: List<NewFixture> = [],
   change: List<Change> = [],
   remove: List<Name> = [],
@@ -52,10 +53,15 @@ fn repatch(patcher: Patcher, request: Request, asked: Repatch) -> Response {
       last plan.apply returned named and conflict.reports(result, named, 200)
     }
 
-    found = plan.apply(edit current, tx, steps, asked.place)
-    if not found.is_empty() { return conflict.refusal(found) }
-    http.json_of(200, asked.summary(steps, current.fixtures))
+    asked.carry_out(edit current, tx, steps)
   })
+}
+
+// A preview runs this too, so that it can't say anything else.
+pub fn Repatch.carry_out(self, edit current: State, tx: Tx, steps: Plan) -> Response {
+  found = plan.apply(edit current, tx, steps, @place)
+  if not found.is_empty() { return conflict.refusal(found) }
+  http.json_of(200, @summary(steps, current.fixtures))
 }
 
 // The places are read back from the sheet that the repatch left.
@@ -88,7 +94,7 @@ spec fn Repatch.times_listed(self, name: Text) -> Int {
 }
 
 // Whether the plan has every entry that was sent, as it was sent, and no others.
-spec fn Repatch.is_planned_by(self, steps: Plan) -> Bool {
+pub spec fn Repatch.is_planned_by(self, steps: Plan) -> Bool {
   (every new in @add { steps.get(new.name) == Action.add(new) })
     and (every change in @change { steps.get(change.name) == Action.change(change.edits.value) })
     and (every name in @remove { steps.get(name) == Action.remove })
@@ -101,7 +107,7 @@ spec fn Repatch.is_planned_by(self, steps: Plan) -> Bool {
 
 // Also returns a conflict for each fixture that's listed more than once. Its lists have no order,
 // so there would be no telling which of its entries was meant.
-fn Repatch.to_plan(self) -> (Plan, List<Conflict>) {
+pub fn Repatch.to_plan(self) -> (Plan, List<Conflict>) {
   claim if result.1.is_empty() { @is_planned_by(result.0) }
   claim every conflict in result.1 { conflict is :repeated(_) }
   claim every name: Text {

@@ -1,0 +1,116 @@
+import tasks
+import server/scenarios { TestClient, anonymous, kill, main_host, start, wait }
+import ./tour { group, light, places, placing, told, with_rig }
+import ./venue { house, join, sheet_text, spot }
+
+with scenarios
+
+// Previews the repatch and then sends it, and returns the status that both got.
+fn preview_then_save(client: TestClient, body: Str) -> Int {
+  before = sheet_text()
+  previewed = client.post("/repatch/preview", body)
+  expect sheet_text() == before
+  saved = client.post("/repatch", body)
+  expect previewed.status() == saved.status() and previewed.body == saved.body
+  saved.status()
+}
+
+fn three_lights() -> Text {
+  add = [light("p", 12, 600), light("q", 10, 1000), light("r", 10, 1500)]
+  placing([group([1], ["a", "b", "c"], add: add)])
+}
+
+test "a preview shows the places, and the real request may use the same key" {
+  with_rig(ann => {
+    keyed = ann.with_header("idempotency-key", "k")
+    expect preview_then_save(keyed, three_lights()) == 200
+    expect places() == "q 1/1-10 a, rig 1/11-20 a, r 1/21-30 b, spot 1/31-40 b, p 1/41-52 c"
+
+    // Now that the key is in use, a preview still isn't taken for a retry or a reuse.
+    expect told(keyed.post("/repatch/preview", three_lights()))
+      == "409: name_taken p, name_taken q, name_taken r"
+    expect keyed.post("/repatch/preview", `{}`).status() == 200
+    expect ann.with_header("idempotency-key", "k".repeat(5000))
+        .post("/repatch/preview", `{}`)
+        .status()
+      == 200
+  })
+}
+
+test "a preview gets the same reply as any repatch" {
+  short = [light("p", 473, 900), light("q", 472, 200), light("r", 11, 1001)]
+  (body, status): (Text, Int) = each(
+    (`{"change":[{"name":"spot","address":100}]}`, 200),
+    (`{"change":[{"name":"spot","address":15}]}`, 409),
+    (`{"remove":["spot","spot"]}`, 409),
+    (`{"remove":["rig"]}`, 403),
+    (placing([group([1], ["zz", "a"], add: short)]), 409),
+    (placing([group([], ["c"])]), 400),
+    (`{"remove":`, 400),
+    (`{}` + " ".repeat((8 << 20) - 2), 200),
+    (`{}` + " ".repeat((8 << 20) - 1), 413),
+  )
+
+  with_rig(ann => { expect preview_then_save(ann, body) == status })
+}
+
+test "a preview refuses the same people" {
+  body = placing([group([2], ["c"], move: ["rig", "spot"])])
+  with_rig(_ => {
+    expect preview_then_save(join("bo", "visitor"), body) == 403
+    expect preview_then_save(join("sam", "stagehand"), body) == 403
+    expect preview_then_save(anonymous(), body) == 401
+    expect preview_then_save(house(), body) == 200
+  })
+}
+
+test "a preview is refused by the quota on fixtures" {
+  (count, status) = each((9_998, 200), (9_999, 409))
+  add = List.filled_by(count, at => light("{at}", 1, 0))
+  with_rig(ann => {
+    body = placing([group(List.filled_by(20, at => at), ["c"], add: add)])
+    expect preview_then_save(ann, body) == status
+  })
+}
+
+test "a preview whose token is revoked while it's on its way is refused too" {
+  with_rig(ann => {
+    (late, _) = tasks.all(
+      () => ann.with_slow_body(2s).post("/repatch/preview", three_lights()),
+      () => {
+        wait(1s)
+        house().delete("/crew/ann/token")
+      },
+    )
+
+    expect late.status() == 401
+  })
+}
+
+test "a preview reserves nothing from someone who saves at the same moment, and isn't saved" {
+  body = placing([group([2], ["c"], add: [light("p", 300, 1500)])])
+  with_rig(ann => {
+    bo = join("bo", "visitor")
+    (previewed, saved) = simulate(
+      only: [],
+      () => tasks.all(
+        () => told(ann.post("/repatch/preview", body)),
+        () => told(bo.post("/repatch", body.replace(`"p"`, `"q"`))),
+      ),
+    )
+
+    expect previewed is "+1 ~0 -0: p 2/1-300 c" | "409: no_address p, no_power p"
+    expect saved == "+1 ~0 -0: q 2/1-300 c"
+    kill()
+    start([])
+    expect places() == "rig 1/11-20 a, spot 1/31-40 b, q 2/1-300 c"
+  })
+}
+
+test "a preview writes nothing, so it works while the disk is full" {
+  with_rig(ann => {
+    main_host().edit_disk(disk => { disk.free_bytes = 0 })
+    expect ann.post("/repatch", three_lights()).status() == 507
+    expect ann.post("/repatch/preview", three_lights()).status() == 200
+  })
+}
