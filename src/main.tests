@@ -4,7 +4,7 @@ import tasks
 import server/access_test { Customer }
 import server/request_search
 import server/scenarios { Reply, TestClient, as_user, power_loss, start, wait }
-import ./tour { group, light, locked, placing }
+import ./tour { group, light, locked, placing, told }
 import ./venue { house, join, set_limit, sheet_text, spot, with_circuits }
 
 with scenarios
@@ -162,6 +162,21 @@ test "whatever fails, a repatch is saved whole or not at all, and is kept once i
   })
 }
 
+test "whatever fails, a placing is saved whole or not at all, and a retry never places again" {
+  body = placing([group([2], ["a2"], ["a"], [light("d", 10, 0)])])
+  with_circuits(() => {
+    ann = join("ann", "visitor")
+    add_three(ann)
+    (before, keyed) = (sheet_text(), ann.with_header("idempotency-key", "k"))
+    reply = simulate(() => keyed.post("/repatch", body))
+    power_loss()
+    start([])
+    survived = sheet_text()
+    expect told(keyed.post("/repatch", body)) == "+1 ~1 -0: a 2/1-10 a2, d 2/11-20 a2"
+    expect survived == sheet_text() or (survived == before and reply.end is not :status(200))
+  })
+}
+
 test "a visitor who shares a name with house staff doesn't share their idempotency keys" {
   with_circuits(() => {
     (staff, visitor) = (house(), join("hal", "visitor"))
@@ -170,6 +185,10 @@ test "a visitor who shares a name with house staff doesn't share their idempoten
         == status
     }
   })
+}
+
+fn preview_and_save(client: TestClient, body: Str) {
+  for path in ["/repatch/preview", "/repatch"] { expect client.post(path, body).status() == 200 }
 }
 
 // The next two tests find each route by themselves, including any that's added later. Everyone
@@ -184,19 +203,16 @@ fn set_up_tour(name: Str) -> Customer {
   expect visitor.post("/fixtures", spot("{name}-1", 1, name, universe: universe)).status() == 201
   expect visitor.patch("/fixtures/{name}-1", `{"address":2}`).status() == 200
   added = `{"add":[` + spot("{name}-2", 21, name, universe: universe) + "]}"
-  expect visitor.post("/repatch", added).status() == 200
+  preview_and_save(visitor, added)
   _ = visitor.post("/fixtures", spot("{name}-3", 41, name, watts: 0, universe: universe))
   moved = json.object().put("name", "{name}-1").put("address", 41).finish()
-  expect visitor.post("/repatch", "\{\"change\":[{moved}],\"remove\":[\"{name}-3\"]}").status()
-    == 200
+  preview_and_save(visitor, "\{\"change\":[{moved}],\"remove\":[\"{name}-3\"]}")
   expect house().patch("/fixtures/{name}-2", `{"locked":true}`).status() == 200
   rig = spot("{name}-rig", 61, name, watts: 0, universe: universe).replace("}", `,"locked":true}`)
   expect house().post("/fixtures", rig).status() == 201
   lights = [locked(light("{name}-4", 10, 0, 81)), light("{name}-5", 10, 0)]
   truss = group([universe], [name], ["{name}-1", "{name}-2"], lights)
-  for path in ["/repatch/preview", "/repatch"] {
-    expect house().post(path, placing([truss])).status() == 200
-  }
+  preview_and_save(house(), placing([truss]))
 
   Customer {
     people: [house(), visitor, stagehand],

@@ -37,8 +37,18 @@ type Item =
 
 type Items = List<Item> where it.size <= 3
 
+// A new light in a group. With no label, it gets a name that's never been used. Some are so wide
+// that a universe soon runs out of room.
+data Arrival { label: Label?, size: Small, power: Small, wish: Small?, is_locked: Bool }
+
+data Truss { universes: List<Bool>, wires: List<Wire>, moves: List<Label>, arrivals: List<Arrival> }
+  where 1 <= universes.size <= 3 and 1 <= wires.size <= 3 and moves.size <= 2 and arrivals.size <= 4
+
+type Trusses = List<Truss> where it.size <= 3
+
 type Step =
   | repatch(Person, Items)
+  | place(Person, Items, Trusses)
   | one_by_one(Person, Item)
   | limit(Wire, Small)
   | unwire(Wire)
@@ -63,7 +73,13 @@ data Light is Json {
 
 data Limit is Json { name: Text, limit_watts: Int, load_watts: Int }
 data Shown is Json { circuits: List<Limit>, fixtures: List<Light> }
-data Model { lights: List<Light>, limits: Map<Text, Int>, revoked: Set<Text> = Set() }
+
+data Model {
+  lights: List<Light>,
+  limits: Map<Text, Int>,
+  revoked: Set<Text> = Set(),
+  names_used: Int = 0,
+}
 
 fn Model.load(self, circuit: Str) -> Int {
   @lights.filter(light => light.circuit == circuit).sum(light => light.watts)
@@ -281,9 +297,104 @@ fn denial(person: Person, was: Light?, now: Light?) -> Text? {
   if now?.locked == true { "may_not_lock" } else { none }
 }
 
+data Group is Json {
+  universes: List<Int>,
+  circuits: List<Text>,
+  move: List<Text>,
+  add: List<Fields>,
+}
+
+fn Model.group_for(edit self, truss: Truss) -> Group {
+  var add = List<Fields>()
+  for arrival in truss.arrivals {
+    @names_used += 1
+    add.push(Fields {
+      name: if arrival.label is some(label) { "{label.name}" } else { "new-{@names_used}" },
+      model: "par",
+      channels: [1, 3, 252, 505][arrival.size],
+      watts: 250 * arrival.power,
+      address: arrival.wish.map(slot => [1, 254, 508, 510][slot]),
+      locked: if arrival.is_locked { true } else { none },
+    })
+  }
+
+  Group {
+    universes: truss.universes.map(is_second => Int(is_second)),
+    circuits: truss.wires.map(wire => "{wire.name}"),
+    move: truss.moves.map(label => "{label.name}"),
+    add,
+  }
+}
+
+// The group's lights in order, as the entries that they'd be if they had places.
+fn Group.wishes(self) -> List<Wish> {
+  @move.map(name => Wish { verb: :change, name })
+    + @add.map(fields => Wish { verb: :add, name: fields.name else panic("it has one"), fields })
+}
+
+// A light that's being placed. While it is, an address of 0 or a circuit of "" means that it has
+// none, so it can stand on the model's sheet and take just what it's been given.
+data Waiting { name: Text, group: Group, wished: Int? }
+
+fn Model.is_free(self, universe: Int, first: Int, channels: Int) -> Bool {
+  last = first + channels - 1
+  last <= 512 and not @lights.any(light => {
+    light.address != 0
+      and light.universe == universe
+      and light.address <= last
+      and first <= light.last_address
+  })
+}
+
+fn Model.give(edit self, name: Str, fields: Fields) {
+  edit light = @lights.first_where(each => each.name == name) else panic("it's on the sheet")
+  light = light.given(fields)
+}
+
+fn Model.take_address(edit self, waiting: Waiting, addresses: [Int]) {
+  light = @light(waiting.name) else panic("it's on the sheet")
+  if light.address != 0 { return }
+  for universe in waiting.group.universes {
+    for address in addresses {
+      if @is_free(universe, address, light.channels) {
+        return @give(light.name, Fields { universe, address })
+      }
+    }
+  }
+}
+
+// Follows the three steps in README.md, and returns what each light is left short of.
+fn Model.place(edit self, queue: [Waiting]) -> List<Fault> {
+  for waiting in queue { @give(waiting.name, Fields { address: 0, circuit: "" }) }
+  for waiting in queue {
+    if waiting.wished is some(address) { @take_address(waiting, [address]) }
+  }
+
+  for waiting in queue { @take_address(waiting, List.filled_by(512, at => at + 1)) }
+  for watts in reverse 0..=750 {
+    for waiting in queue.filter(each => @light(each.name)?.watts == watts) {
+      circuit = waiting.group.circuits.first_where(name => {
+        @limits.get(name) is some(limit) and @load(name) + watts <= limit
+      })
+
+      @give(waiting.name, Fields { circuit })
+    }
+  }
+
+  var short = List<Fault>()
+  for Light { name, address, circuit, .. } in @lights {
+    if address == 0 { short.push(Fault { kind: "no_address", fixture: name }) }
+    if circuit == "" { short.push(Fault { kind: "no_power", fixture: name }) }
+  }
+
+  @lights.retain(light => light.address != 0 and light.circuit != "")
+  short
+}
+
 // Returns the sheet that the repatch would leave, and the reasons why it has to be refused.
-fn Model.after(self, person: Person, wishes: [Wish]) -> (Model, List<Fault>) {
-  var next = copy self, faults = List<Fault>()
+fn Model.after(self, person: Person, plain: [Wish], groups: [Group] = []) -> (Model, List<Fault>) {
+  var next = copy self, faults = List<Fault>(), queue = List<Waiting>()
+  wishes = plain + groups.flat_map(group => group.wishes())
   for wish in wishes {
     if wishes.count(other => other.name == wish.name) > 1 {
       _ = faults.push_unique(Fault { kind: "repeated", fixture: wish.name })
@@ -308,40 +419,77 @@ fn Model.after(self, person: Person, wishes: [Wish]) -> (Model, List<Fault>) {
     if denial(person, was, now) is some(kind) { faults.push(Fault { kind, fixture: wish.name }) }
     next.lights.retain(light => light.name != wish.name)
     if now is some(light) { next.lights.push(light) }
+    if groups.first_where(each => each.wishes().has(wish)) is some(group) {
+      queue.push(Waiting { name: wish.name, group, wished: wish.fields.address else was?.address })
+    }
   }
 
+  for circuit in groups.flat_map(group => group.circuits) {
+    if not @limits.has(circuit) {
+      _ = faults.push_unique(Fault { kind: "no_such_circuit", circuit })
+    }
+  }
+
+  faults.append(next.place(queue))
   faults.append(next.faults())
   (next, faults)
 }
 
 fn Wish.entry(self) -> Fields { Fields { ..@fields, name: @name } }
 
-data Repatch is Json { add: List<Fields>, change: List<Fields>, remove: List<Text> }
-data Counts is Json { added: Int, changed: Int, removed: Int }
+data Repatch is Json {
+  add: List<Fields>,
+  change: List<Fields>,
+  remove: List<Text>,
+  place: List<Group>?,
+}
+
+data Placed is Json { name: Text, universe: Int, address: Int, last_address: Int, circuit: Text }
+data Summary is Json { added: Int, changed: Int, removed: Int, placed: List<Placed>? }
+
+fn Model.placed(self, name: Str) -> Placed {
+  Light { universe, address, last_address, circuit, .. } = @light(name) else panic("it was placed")
+  Placed { name, universe, address, last_address, circuit }
+}
 
 // Returns the status that refuses everything this person sends to the fixtures, if there's one.
 fn Model.barred(self, person: Person) -> Int? {
   if @revoked.has(person.name) { 401 } else if person is :sam { 403 } else { none }
 }
 
-fn Model.repatch(edit self, client: TestClient, person: Person, wishes: [Wish]) {
+fn Model.repatch(
+  edit self,
+  client: TestClient,
+  person: Person,
+  wishes: [Wish],
+  groups: [Group] = [],
+) {
   sent = Repatch {
     add: wishes.filter(wish => wish.verb is :add).map(wish => wish.entry()),
     change: wishes.filter(wish => wish.verb is :change).map(wish => wish.entry()),
     remove: wishes.filter(wish => wish.verb is :remove).map(wish => wish.name),
+    place: if groups.is_empty() { none } else { groups },
   }
 
+  previewed = client.post("/repatch/preview", json.encode(sent))
+  @check_sheet()
   reply = client.post("/repatch", json.encode(sent))
+  expect previewed.status() == reply.status() and previewed.body == reply.body
   if @barred(person) is some(status) {
     expect reply.status() == status
     return
   }
 
-  (next, faults) = @after(person, wishes)
+  (next, faults) = @after(person, wishes, groups)
   @settle(reply, 200, next, faults)
   if faults.is_empty() {
-    expect json.decode_strict<Counts>(reply.body)
-      == Counts { added: sent.add.size, changed: sent.change.size, removed: sent.remove.size }
+    lights = groups.flat_map(group => group.wishes())
+    expect json.decode_strict<Summary>(reply.body) == Summary {
+      added: (wishes + lights).count(wish => wish.verb is :add),
+      changed: (wishes + lights).count(wish => wish.verb is :change),
+      removed: sent.remove.size,
+      placed: if groups.is_empty() { none } else { lights.map(wish => @placed(wish.name)) },
+    }
   }
 }
 
@@ -442,8 +590,7 @@ const opening: List<Step> = [
   :repatch(:hal, [:add(:c, Place { universe: true, slot: 0, wire: :a1 }, 2, none)]),
 ]
 
-test "the server agrees with a plain model of the sheet and the crew" (steps: Steps)
-    with scenarios {
+fn compare_with_model(steps: [Step]) {
   with_circuits(() => {
     clients = [house(), join("ann", "visitor"), join("bo", "visitor"), join("sam", "stagehand")]
     var tokens = Tokens { clients }
@@ -452,6 +599,15 @@ test "the server agrees with a plain model of the sheet and the crew" (steps: St
       match step {
         :repatch(person, items) => {
           model.repatch(tokens.of(person), person, items.flat_map(item => model.wishes(item)))
+        }
+        :place(person, items, trusses) => {
+          groups = trusses.map(truss => model.group_for(truss))
+          model.repatch(
+            tokens.of(person),
+            person,
+            items.flat_map(item => model.wishes(item)),
+            groups,
+          )
         }
         :one_by_one(person, item) => for wish in model.wishes(item) {
           model.patch_one(tokens.of(person), person, wish)
@@ -470,4 +626,21 @@ test "the server agrees with a plain model of the sheet and the crew" (steps: St
       model.check_crew(tokens)
     }
   })
+}
+
+test "the server agrees with a plain model of the sheet and the crew" (steps: Steps)
+    with scenarios {
+  compare_with_model(steps)
+}
+
+// Few of the placings above succeed, so these leave out most of the reasons for a refusal.
+test "the server finds the same places as the model" (trusses: [Truss; 3]) with scenarios {
+  fair = trusses.map(truss => Truss {
+    ..truss,
+    moves: truss.moves.first_items(1),
+    arrivals: truss.arrivals.map(arrival => Arrival { ..arrival, label: none }),
+  })
+
+  one_by_one = fair.map(truss => Step.place(:ann, [], [truss]))
+  compare_with_model([Step.limit(:a3, 3), :place(:hal, [], fair)] + one_by_one)
 }
