@@ -126,6 +126,7 @@ fn flood_with_changes() {
   // Ann had enough keys for a full sheet, and can still repeat a write or make one with no key.
   if accepted != 20_000 { panic("{accepted} keys were accepted") }
   check("a new key", touch(ann, "new"), 429)
+  check("a preview, which needs no key", send(ann, "POST", "/repatch/preview", "\{}", "new"), 200)
   check("a repeat", touch(ann, "0-0"), 200)
 
   fill_sheet(ann, 1)

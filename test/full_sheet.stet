@@ -1,5 +1,5 @@
 // Takes the built server to its limits, with real sockets and files: a full sheet with the longest
-// names, the largest repatches, a crowd that saves at once, and a kill.
+// names, the largest repatches and placings, a crowd that saves at once, and a kill.
 import exec
 import json { Json }
 import settings
@@ -11,7 +11,23 @@ const fixture_count = 10_000
 const circuit_count = 10_000
 
 data Move is Json { name: Text, universe: Int, address: Int }
-data Repatch is Json { add: List<Fixture> = [], change: List<Move> = [], remove: List<Text> = [] }
+
+data Repatch is Json {
+  add: List<Fixture> = [],
+  change: List<Move> = [],
+  remove: List<Text> = [],
+  place: List<Group> = [],
+}
+
+data Light is Json { name: Text, model: Text, channels: Int, watts: Int, address: Int? = none }
+
+data Group is Json {
+  universes: List<Int>,
+  circuits: List<Text>,
+  move: List<Text> = [],
+  add: List<Light> = [],
+}
+
 data Refusal is Json { conflicts: List<json.RawJson> }
 data Sheet is Json { fixtures: List<Fixture> }
 
@@ -65,12 +81,18 @@ fn send(api: web.Client, method: Str, path: Url, body: Str) -> web.Response {
   response
 }
 
-// Returns the response's body, once it's seen to have this status.
+// Returns the response's body, once it's seen to have this status and to match its preview.
 fn repatch(api: web.Client, what: Str, asked: Repatch, status: Int) -> List<u8> {
-  (body, began) = (json.encode(asked), Clock.monotonic())
+  body = json.encode(asked)
+  previewed = send(api, "POST", "/repatch/preview", body)
+  began = Clock.monotonic()
   response = send(api, "POST", "/repatch", body)
   Console.print("{what}: {response.status} in {(Clock.monotonic() - began).ms()} ms")
   if response.status != status { panic("{what} got {response.status}") }
+  if previewed.status != status or previewed.body != response.body {
+    panic("{what} didn't match its preview")
+  }
+
   response.body
 }
 
@@ -132,6 +154,58 @@ fn try_largest_repatches(api: web.Client) {
   _ = repatch(api, "the sheet replaced", replacement, 200)
 }
 
+fn light(name: Str, number: Int) -> Light {
+  Fixture { model, channels, watts, .. } = fixture(number)
+  Light { name, model, channels, watts }
+}
+
+// Each group has 100 circuits of its own, and all of them share 100 universes.
+fn group(number: Int) -> Group {
+  Group {
+    universes: List.filled_by(100, at => at),
+    circuits: List.filled_by(100, at => long_name(100 * number + at)),
+  }
+}
+
+fn try_largest_placings(api: web.Client) {
+  // Placing packs these just as `fixture` does.
+  packed = List.filled_by(100, number => Group {
+    ..group(number),
+    add: List.filled_by(100, at => light(long_name(100 * number + at), 100 * number + at)),
+  })
+
+  remove = List.filled_by(fixture_count, number => "new-{number}")
+  _ = repatch(api, "a full sheet placed", Repatch { remove, place: packed }, 200)
+  if api.get_json<Sheet>("/sheet").fixtures != List.filled_by(fixture_count, at => fixture(at)) {
+    panic("the lights weren't packed in order")
+  }
+
+  // Each of these tries 100 universes twice and 100 circuits, and finds nothing.
+  hopeless = List.filled_by(100, number => Group {
+    ..group(number),
+    universes: List.filled_by(100, at => at % 79),
+    add: List.filled_by(200, at => Light {
+      name: long_name(fixture_count + 200 * number + at),
+      model: "PAR",
+      channels: 449,
+      watts: 1,
+      address: 1,
+    }),
+  })
+
+  short = json.decode<Refusal>(repatch(api, "no room for any", Repatch { place: hopeless }, 409))
+  if short.conflicts.size != 2 * 20_000 { panic("some of the lights weren't named") }
+
+  // This lists as many universes as a request can.
+  spread = List.filled_by(100, number => Group {
+    ..group(number),
+    universes: List.filled_by(100, at => 1000 + 100 * number + at),
+    move: List.filled_by(100, at => long_name(100 * number + at)),
+  })
+
+  _ = repatch(api, "the sheet moved", Repatch { place: spread }, 200)
+}
+
 fn race_for_one_address(api: web.Client) {
   began = Clock.monotonic()
   statuses = tasks.map_index(32, number => {
@@ -151,6 +225,7 @@ fn main() {
   fill(api)
   try_largest_repatches(api)
   race_for_one_address(api)
+  try_largest_placings(api)
 
   saved = api.get_json<Sheet>("/sheet")
   if saved.fixtures.size != fixture_count { panic("the sheet isn't full") }
