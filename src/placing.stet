@@ -58,6 +58,32 @@ fn Light.at(self, start: Start, circuit: Name) -> Fixture {
   Fixture { model, channels, watts, universe, address, circuit, owner, locked }
 }
 
+pub spec fn is_in_group(fixture: Fixture, groups: [Group], at: Int) -> Bool {
+  groups.get(at) is some(group)
+    and group.universes.has(fixture.universe)
+    and group.circuits.has(fixture.circuit)
+}
+
+// Whether the light became this fixture, or else has no place and is named for that.
+spec fn Light.is_settled(self, now: Fixture?, groups: [Group], found: [Conflict]) -> Bool {
+  it = now else return names_as_short(found, @name)
+  is_in_group(it, groups, @group)
+    and (it.model, it.channels, it.watts) == (@model, @channels, @watts)
+    and (it.owner, it.locked) == (@owner, @locked)
+}
+
+pub spec fn have_distinct_names(lights: [Light]) -> Bool {
+  every i in 0..lights.size {
+    every j in 0..i { lights[j].name != lights[i].name }
+  }
+}
+
+spec fn is_left_off(conflict: Conflict, lights: [Light], draft: Fixtures) -> Bool {
+  conflict is :no_address(it) | :no_power(it)
+    and draft.row(it.fixture) is none
+    and any light in lights { light.name == it.fixture }
+}
+
 pub spec fn names_as_short(found: [Conflict], name: Str) -> Bool {
   any conflict in found {
     conflict is :no_address(it) | :no_power(it) and it.fixture == name
@@ -72,6 +98,16 @@ pub fn place(
   groups: [Group],
   lights: [Light],
 ) -> List<Conflict> {
+  proved require have_distinct_names(lights)
+  proved require every light in lights { draft.row(light.name) is none }
+  claim every name: Text {
+    draft.row(name) == (old draft).row(name) or any light in lights { light.name == name }
+  }
+
+  claim every light in lights { light.is_settled(draft.row(light.name), groups, result) }
+  claim every conflict in result { is_left_off(conflict, lights, draft) }
+  claim if lights.is_empty() { result.is_empty() and identical(draft, old draft) }
+
   if lights.is_empty() { return [] }
   others = draft.all().to_list()
   starts = addresses.find(others, lights.map(light => addresses.Need {
@@ -88,6 +124,18 @@ pub fn place(
 
   var no_address = List<Conflict>(), no_power = List<Conflict>()
   for at, light in lights {
+    invariant every name: Text {
+      draft.row(name) == (old draft).row(name) or any i in 0..at { lights[i].name == name }
+    }
+
+    invariant every i in 0..at {
+      lights[i].is_settled(draft.row(lights[i].name), groups, no_address)
+        or lights[i].is_settled(draft.row(lights[i].name), groups, no_power)
+    }
+
+    invariant every conflict in no_address { is_left_off(conflict, lights[..at], draft) }
+    invariant every conflict in no_power { is_left_off(conflict, lights[..at], draft) }
+
     if starts[at] is none { no_address.push(:no_address(Named { fixture: light.name })) }
     if chosen[at] is none { no_power.push(:no_power(Named { fixture: light.name })) }
     if starts[at] is some(start) and chosen[at] is some(circuit) {
@@ -106,12 +154,12 @@ pub spec fn is_missing_circuit(conflict: Conflict, circuits: Circuits, groups: [
 
 // Returns one conflict for each name that isn't a circuit's, however many groups list it.
 pub fn missing_circuits(circuits: Circuits, groups: [Group]) -> List<Conflict> {
-  var missing = Set<Text>()
-  for group in groups {
-    for name in group.circuits {
-      if not circuits.has(name) { missing.add(name) }
-    }
+  claim every conflict: Conflict {
+    result.has(conflict) == is_missing_circuit(conflict, circuits, groups)
   }
 
-  missing.map(name => Conflict.no_such_circuit(NoSuchCircuit { circuit: name }))
+  claim if groups.is_empty() { result.is_empty() }
+
+  missing = groups.flat_map(group => group.circuits.filter(name => not circuits.has(name)))
+  Set.of(missing).map(name => Conflict.no_such_circuit(NoSuchCircuit { circuit: name }))
 }

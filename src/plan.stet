@@ -79,22 +79,16 @@ spec fn is_as_asked(
       and it.locked == (edits.locked else before.locked)
     some(:move(group)) => was is some(before)
       and now is some(it)
-      and is_in_group(it, groups, group)
+      and placing.is_in_group(it, groups, group)
       and (it.model, it.channels, it.watts) == (before.model, before.channels, before.watts)
       and (it.owner, it.locked) == (before.owner, before.locked)
     some(:place(new, group)) => was is none
       and now is some(it)
-      and is_in_group(it, groups, group)
+      and placing.is_in_group(it, groups, group)
       and it.owner == caller
       and (it.model, it.channels, it.watts) == (new.model, new.channels, new.watts)
       and it.locked == new.locked
   }
-}
-
-spec fn is_in_group(fixture: Fixture, groups: [Group], at: Int) -> Bool {
-  groups.get(at) is some(group)
-    and group.universes.has(fixture.universe)
-    and group.circuits.has(fixture.circuit)
 }
 
 spec fn is_fair_step(
@@ -211,6 +205,37 @@ proof fn same_rows_same_entries(a: Fixtures, b: Fixtures) {
   claim identical(a.entries(), b.entries())
 }
 
+// A step that can be taken is fair just if there's no reason to refuse it.
+proof fn fair_unless_refused(
+  name: Text,
+  action: Action,
+  groups: [Group],
+  tx: Tx,
+  was: Fixture?,
+  now: Fixture?,
+) {
+  claim every conflict: Conflict {
+    if is_refusal_of(conflict, name, action, tx, was) {
+      not is_fair_step(action, groups, tx, was, now)
+    }
+  }
+
+  claim if would_leave(action, groups, tx.user_id, was, now) and not is_unplaced(action, was, now) {
+    is_fair_step(action, groups, tx, was, now)
+      or any conflict: Conflict { is_refusal_of(conflict, name, action, tx, was) }
+  }
+
+  named = Named { fixture: name }
+  prove if would_leave(action, groups, tx.user_id, was, now) and not is_unplaced(action, was, now) {
+    is_fair_step(action, groups, tx, was, now)
+      or is_refusal_of(:name_taken(named), name, action, tx, was)
+      or is_refusal_of(:unknown_fixture(named), name, action, tx, was)
+      or is_refusal_of(:locked(named), name, action, tx, was)
+      or is_refusal_of(:not_yours(named), name, action, tx, was)
+      or is_refusal_of(:may_not_lock(named), name, action, tx, was)
+  }
+}
+
 // Carries out the whole plan, or changes nothing and returns the conflicts.
 pub fn apply(edit current: State, tx: Tx, plan: Plan, groups: [Group] = []) -> List<Conflict> {
   claim fails == (tx.role < 1)
@@ -265,21 +290,43 @@ pub fn apply(edit current: State, tx: Tx, plan: Plan, groups: [Group] = []) -> L
     if take_step(edit draft, tx, name, action) is some(refusal) { found.push(refusal) }
   }
 
-  lights = plan.filter_map((name, action) => light_of(current.fixtures, tx.user_id, name, action))
+  spec refusals = found
+  prove every after: Fixtures {
+    if leads_to(plan, groups, tx, current.fixtures, after) { refusals.is_empty() }
+  } by {
+    prove every name, action in plan {
+      every conflict: Conflict {
+        not is_refusal_of(conflict, name, action, tx, current.fixtures.row(name))
+      }
+    } by {
+      fair_unless_refused(name, action, groups, tx, current.fixtures.row(name), after.row(name))
+    }
+  }
+
+  lights = lights_of(plan, current.fixtures, tx.user_id)
   found.append(placing.missing_circuits(current.circuits, groups))
   found.append(placing.place(edit draft, current.circuits, groups, lights))
 
   // With no groups, the draft is the only sheet that the plan can lead to.
   prove every after: Fixtures {
     if groups.is_empty() and leads_to(plan, groups, tx, current.fixtures, after) {
-      identical(after.entries(), draft.entries())
+      found.is_empty() and identical(after.entries(), draft.entries())
     }
   } by {
+    prove lights.is_empty()
     same_rows_same_entries(after, draft)
   }
 
   found.append(state.conflicts(draft, current.circuits))
   prove names_the_conflicts(found, plan, groups, tx, current, draft)
+  prove every name, action in plan {
+    if found.is_empty() {
+      is_fair_step(action, groups, tx, current.fixtures.row(name), draft.row(name))
+    }
+  } by {
+    fair_unless_refused(name, action, groups, tx, current.fixtures.row(name), draft.row(name))
+  }
+
   if found.is_empty() { current.fixtures = draft }
   found
 }
@@ -306,6 +353,19 @@ fn take_step(edit draft: Fixtures, tx: Tx, name: Str, action: Action) -> Conflic
   if now is some(fixture) { draft.put(name, fixture) } else { draft.remove(name) }
   leaves_locked = if action is :place(new, _) { new.locked } else { now?.locked == true }
   access.denial(tx, name, was, leaves_locked)
+}
+
+fn lights_of(plan: Plan, fixtures: Fixtures, caller: Str) -> List<Light> {
+  claim placing.have_distinct_names(result)
+  claim every light in result {
+    plan.get(light.name) is some(action) and light_of(fixtures, caller, light.name, action) == light
+  }
+
+  claim every name, action in plan {
+    if light_of(fixtures, caller, name, action) is some(light) { result.has(light) }
+  }
+
+  plan.filter_map((name, action) => light_of(fixtures, caller, name, action))
 }
 
 // Returns the light that the action needs a place for. There's none if its name is taken or

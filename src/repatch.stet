@@ -88,9 +88,13 @@ spec fn Repatch.times_listed(self, name: Text) -> Int {
   @add.count(new => new.name == name)
     + @change.count(change => change.name == name)
     + @remove.count(each => each == name)
-    + @place.sum(group => {
-      group.move.count(each => each == name) + group.add.count(new => new.name == name)
-    })
+    + times_placed(@place, name)
+}
+
+spec fn times_placed(groups: [Group], name: Text) -> Int {
+  groups.sum(
+    group => group.move.count(each => each == name) + group.add.count(new => new.name == name)
+  )
 }
 
 // Whether the plan has every entry that was sent, as it was sent, and no others.
@@ -127,6 +131,7 @@ pub fn Repatch.to_plan(self) -> (Plan, List<Conflict>) {
   prove every new in @add { entries.has((new.name, :add(new))) }
   prove every change in @change { entries.has((change.name, :change(change.edits.value))) }
   prove every name in @remove { entries.has((name, :remove)) }
+  prove has_each_light(entries, @place)
 
   var steps = Plan(), repeated = Set<Text>()
   for at, (name, action) in take listed {
@@ -145,10 +150,29 @@ pub fn Repatch.to_plan(self) -> (Plan, List<Conflict>) {
   (steps, repeated.map(name => Conflict.repeated(Named { fixture: name })))
 }
 
+spec fn has_each_light(steps: [(Name, Action)], groups: [Group]) -> Bool {
+  every at in 0..groups.size {
+    (every name in groups[at].move { steps.has((name, :move(at))) })
+      and every new in groups[at].add { steps.has((new.name, :place(new, at))) }
+  }
+}
+
 // These are in the lights' order: group by group, with moves before adds.
 fn placing_steps(groups: [Group]) -> List<(Name, Action)> {
+  claim every name: Text {
+    result.count(entry => entry.0 == name) == times_placed(groups, name)
+  }
+
+  claim has_each_light(result, groups)
+
   var steps = List<(Name, Action)>()
   for at, group in groups {
+    invariant every name: Text {
+      steps.count(entry => entry.0 == name) == times_placed(groups[..at], name)
+    }
+
+    invariant has_each_light(steps, groups[..at])
+
     steps.append(group.move.map(name => (name, Action.move(at))))
     steps.append(group.add.map(new => (new.name, Action.place(new, at))))
   }
