@@ -72,6 +72,7 @@ pub fn find(fixtures: [Entry], needs: [Need]) -> List<Start?> {
 
   // Wishes go first, since readdressing a light means climbing to it.
   for at, need in needs {
+    // `spaces` keeps up with each run that's taken, so a run that it shows as free is safe to give.
     invariant are_safe(fixtures, needs, starts) and shows_free(spaces, fixtures, needs, starts)
     invariant every i in at..needs.size { starts[i] is none }
 

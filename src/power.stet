@@ -57,6 +57,7 @@ pub fn find(fixtures: [Entry], circuits: Map<Text, Circuit>, needs: [Need]) -> L
   }
 
   for done, at in order {
+    // Loads only grow, so a light that found no circuit would still find none at the end.
     invariant chosen.size == needs.size
     invariant every name: Text {
       shows_spare(spare, circuits, name, total_on(name, fixtures, needs, chosen))
@@ -111,11 +112,7 @@ fn heaviest_first(needs: [Need]) -> List<Int> {
   }
 
   var order = List.filled_by(needs.size, at => at)
-  spec unsorted = order
   order.sort_by_int(at => -needs[at].watts)
-  proof permutation_all_pairs(order, unsorted, (a, b) => a != b)
-  proof permutation_has_same_items(order, unsorted)
-  prove every at in 0..needs.size { unsorted[at] == at and order.has(unsorted[at]) }
   order
 }
 

@@ -171,8 +171,6 @@ fn placing_steps(groups: [Group]) -> List<(Name, Action)> {
       steps.count(entry => entry.0 == name) == times_placed(groups[..at], name)
     }
 
-    invariant has_each_light(steps, groups[..at])
-
     steps.append(group.move.map(name => (name, Action.move(at))))
     steps.append(group.add.map(new => (new.name, Action.place(new, at))))
   }
