@@ -45,7 +45,8 @@ The last one gets 409:
 | `POST /fixtures` | visitors, house | Adds one, with the fields above. `locked` is optional |
 | `PATCH /fixtures/:name` | visitors, house | Changes the fields that are sent, which may be any but `name` |
 | `DELETE /fixtures/:name` | visitors, house | Removes one |
-| `POST /repatch` | visitors, house | Takes the lists `add`, `change` and `remove` (names), and does all of it or nothing |
+| `POST /repatch` | visitors, house | Takes the lists `add`, `change`, `remove` (names) and `place`, and does all of it or nothing |
+| `POST /repatch/preview` | visitors, house | Gives the reply that `POST /repatch` would, and saves and reserves nothing |
 | `PUT /circuits/:name` | house | Adds a circuit, or sets its `limit_watts` |
 | `DELETE /circuits/:name` | house | Removes a circuit that nothing is on |
 | `GET /crew`, `POST /crew` | house | Lists the crew, or adds a `visitor` or a `stagehand` and shows their token once |
@@ -54,6 +55,9 @@ The last one gets 409:
 
 Each of these needs a token, and `GET /healthz` doesn't. A visitor may change only their own
 unlocked fixtures, and can't lock one. To retry a write safely, send an `idempotency-key` header.
+A retry is never done again. It gets the first reply, or 409 `already_done` if that was over 1,024
+bytes, as it is for more than about a dozen placed lights. `GET /sheet` then shows where they went.
+A preview ignores the header, so the real request may use the same key.
 
 A change that the sheet refuses has a list of `conflicts`, each with a `kind`:
 
@@ -63,9 +67,46 @@ A change that the sheet refuses has a list of `conflicts`, each with a `kind`:
 | `past_end` | 409 | A fixture would run past address 512 |
 | `overload` | 409 | A circuit would be over its limit. It lists every fixture that would be on it |
 | `unknown_circuit` | 409 | A fixture would be on a circuit that doesn't exist |
-| `name_taken`, `unknown_fixture` | 409 | A fixture to add is there already, or one to change or remove isn't |
+| `no_address`, `no_power` | 409 | A light to place found no free run, or no circuit that could carry it |
+| `no_such_circuit` | 409 | A group lists a circuit that doesn't exist |
+| `name_taken`, `unknown_fixture` | 409 | A fixture to add is there already, or one to change, move or remove isn't |
 | `repeated` | 409 | The repatch lists a fixture more than once |
 | `locked`, `not_yours`, `may_not_lock` | 403 | A visitor may not do that. One of these makes the whole reply a 403 |
+
+## Placing lights
+
+The service finds places for the lights in `place`, which has up to 100 groups, say one per truss.
+Each has 1 to 100 `universes` and 1 to 100 `circuits`, in order of preference. Its `move` names
+fixtures on the sheet, which wish to keep their addresses, and change only in universe, address and
+circuit. Its `add` has new fixtures with no `universe` or `circuit`, whose `address` is an optional
+wish. Ann sees where three lights would go, and then saves them:
+
+    TRUSS='{"place": [{"universes": [1, 2], "circuits": ["a1"], "move": ["left"], "add": [
+      {"name": "mid", "model": "Aura", "channels": 14, "watts": 260},
+      {"name": "top", "model": "Aura", "channels": 14, "watts": 260, "address": 1}]}]}'
+    call $ANN POST /repatch/preview "$TRUSS"
+    call $ANN POST /repatch "$TRUSS"
+
+Both get this, unless someone changes the sheet in between:
+
+    {"added":2,"changed":1,"removed":0,"placed":[
+      {"name":"left","universe":1,"address":115,"last_address":128,"circuit":"a1"},
+      {"name":"mid","universe":1,"address":2,"last_address":15,"circuit":"a1"},
+      {"name":"top","universe":2,"address":1,"last_address":14,"circuit":"a1"}]}
+
+Places are found on the sheet that the other three lists would leave, with every `move` lifted off
+it. The lights' order is group by group, `move` before `add`, each as listed.
+1. In order, each light with a wish takes that address in the first of its universes where its whole
+   run fits and is free.
+2. The rest, in order, each take the lowest free run in the first of their universes that has one.
+3. The heaviest light of the whole request takes the first of its circuits that it wouldn't
+   overload, and then the next heaviest does, with ties in order.
+
+**This can refuse lights that a cleverer arrangement would fit,** since no choice is ever undone.
+Reorder the lists, or give some lights their places by hand.
+
+A light that lacks an address still takes power, and the other way round, so a refusal names every
+light that's left short. One that gets `name_taken` or `unknown_fixture` takes neither.
 
 ## What's proved, and what's only tested
 
@@ -79,20 +120,34 @@ tables and for saving changes one at a time, and sign-in's word for who is calli
   change a crew member's role, free their name, or give them a name like `house:hal`.
 - Each route but `GET /healthz` asks for a token.
 
-**Proved of the four routes that change fixtures:**
+**Proved of the four routes that change fixtures, and of the preview:**
 - What the route hands to `plan.apply` is each entry of the parsed request, as it was sent, and no
   others. A repatch that lists a fixture twice gets a refusal that names just the repeated ones.
 - For a visitor or house staff, `plan.apply` either does just what was asked, and touches nothing
-  else, or does nothing and gives at least one conflict. It has none if the caller may take each
-  step and the sheet that it leaves is safe, so a swap is never refused for a clash along the way.
+  else, or does nothing and gives at least one conflict. With no groups, it has none if the caller
+  may take each step and the sheet that it leaves is safe, so a swap is never refused for a clash
+  along the way.
+- A placed light is in one of its group's universes and on one of its circuits. A move changes
+  nothing else about it but its address.
 - Each of its conflicts is true of the request, or of the sheet that the request would leave, down
   to its addresses, watts and fixtures. None is left out: each step that can't be taken is named,
   as is each overloaded circuit, and each fixture that would overlap, spill or have no circuit.
+  So is each missing circuit that a group lists. A light gets `no_address` or `no_power` just when
+  it's left with no place, but that it gets the right one of the two is only tested.
   A fixture is named at each address that it would share, but where three or more would share the
   same one, that doesn't cover each pair of them.
 - The reply that the change makes has just those conflicts in its JSON, with 403 or 409 as above,
   or has the route's success status if there are none. The proof stops there, before the library
   saves the change and sends the reply. It also leaves out a request that fails, as with a 404.
+
+**Proved of the two searches for places,** `addresses.find` and `power.find`: a run that's found
+stays inside its universe and is shared with no fixture or other light, and a circuit that's found
+exists and stays within its limit. A light is left short only if the fixtures and the other lights
+leave it no room. That they're given the right sheet and lights is only tested, but a slip there
+couldn't save an unsafe sheet.
+
+**Proved of the preview:** its change is always a dry run, which the store discards. No other module
+may discard a change.
 
 **Proved of the two reads:** `GET /sheet` and `GET /fixtures/:name` get their replies from
 `sheet_view` and `find`, whose answers, including a 404, don't depend on the crew list or on anyone's
@@ -105,13 +160,18 @@ token. That the routes add nothing to those answers is only tested. A fixture do
   replies show, that no conflict is listed twice, and the replies of the circuit and crew routes.
   Generated requests to each route but `POST /crew` are compared with a plain model, which says what
   status and which conflicts each has to get.
+- Which place each light gets, by the three steps above, and the order of `placed`. The model places
+  lights too.
+- That a preview gets the same status and body as saving, and leaves the sheet as it was. The two
+  run the same function, and the model previews each repatch. A preview can't foresee a full disk.
 - That no route tells someone without a token what's on the sheet, or tells a visitor or a
   stagehand who else is on the crew.
 - People saving at once. For each route that writes, that a crash, a power loss or a full disk never
   loses an acknowledged change or leaves half of one.
 - The largest sheet, on the built program. Moving all 10,000 fixtures takes about 0.1 s, and moving
-  one of them about 10 ms.
-- That on a server with 128 MB, others can still save after one visitor has stored all they can.
+  one of them about 10 ms. Placing a full sheet takes about 0.2 s.
+- That on a server with 128 MB, others can still save after one visitor has stored all they can,
+  in changes or in placings.
 
 **Checked at run time:** the ranges and sizes of the inputs, and the quotas, which can refuse a
 change that has no conflict. NOTES.md lists them. The proved rules on who may change what, and on
