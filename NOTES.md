@@ -1,13 +1,7 @@
 # Notes
 
 ## Open questions about the spec
-- **How large a reply should be kept for a retry?** Here it's 1,024 bytes, or about a dozen placed
-  lights, so that one person's 20,000 keys still take only 30 MB. A retry of a larger placing, such
-  as a tour's 48 lights, gets `already_done`, and `GET /sheet` shows where they went. Keeping more
-  would take more memory for each person, or fewer keys.
-- **Should a preview foresee a disk that's full or failing?** It can't without writing, so here it
-  gives what a working disk would, though the real request gets 507 or 503. It does foresee the
-  quotas on the sheet. It ignores keys, so it doesn't foresee a 429 for having too many of those.
+None.
 
 ## What must always hold
 1. No two fixtures ever share an address, even when two people save at once.
@@ -19,13 +13,16 @@
 6. Only house staff set limits, lock fixtures, hand out tokens and see the crew list. A stagehand
    changes nothing, and someone without a token sees nothing.
 7. A change that was acknowledged is never lost.
-8. A fixture's `owner` is whoever added it, and never changes.
+8. A fixture's `owner` is whoever added it, and never changes, even when house staff rename it.
 9. A crew member's role is fixed, and their name is never given to anyone else.
 10. A placed light is in one of its group's universes and on one of its circuits, and never causes
     an overlap, a spill or an overload, even when two people place at once.
 11. Placing is all or nothing, and alters no fixture that the request doesn't name.
-12. A preview changes nothing, and says just what saving would do.
+12. A preview changes nothing, and says just what saving would do, quotas included. It needn't
+    foresee a full or failing disk, or a 429 for too many keys.
 13. One visitor's kept replies never stop others from saving.
+14. A rename never loses or doubles a light. At every moment it's on the sheet under exactly one name.
+15. A rename never moves a light, or changes a circuit's load.
 
 ## Other rules
 - The name of a fixture, a circuit or a crew member is 1 to 64 lower-case letters, digits, hyphens
@@ -55,6 +52,8 @@
   same one, it may not list every pair of them.
 - A step that a visitor may not take gets one reason, the first of `locked`, `not_yours` and
   `may_not_lock`. The sheet is still judged as if it were taken, so a refusal may have both kinds.
+- Renaming a fixture to its own name still takes the right to change it. A rename with a bad body
+  gets 400 even if the fixture isn't there, as a change does.
 - A token can be revoked while the disk is full, as long as the store's small reserve lasts. If the
   disk takes no writes at all, revoking gets 507 or 503, and has to be sent again once it does. The
   token still works until then.
