@@ -77,6 +77,13 @@ pub fn conflicts(fixtures: Fixtures, circuits: Circuits) -> List<Conflict> {
   judge.conflicts(fixtures.all().to_list(), circuits.all().to_map())
 }
 
+// Whether this very fixture has left a name that's now free, and is on the sheet no more often than
+// it was.
+fn is_renamed(fixture: Fixture?, before: Fixtures, after: Fixtures) -> Bool {
+  has_left = not after.all_changes(before, (_, was, now) => was != fixture or now is not none)
+  has_left and after.total_change(before, each => Int(each == fixture)) == 0
+}
+
 pub State is saved_state.Stored {
   // A token may be revoked while a request that used it is still on its way.
   fn check_caller(self, user: saved_state.AppUser, _now: Moment) {
@@ -131,13 +138,20 @@ pub State is saved_state.Stored {
     proved require kept_rig
 
     only_own = fixtures.all_old_rows(before.fixtures, was => is_house or was.owner == tx.user_id)
-      and fixtures.all_new_values(before.fixtures, now => now.owner, owner => owner == tx.user_id)
+      and fixtures.all_new_values(
+        before.fixtures,
+        now => now.owner,
+        owner => is_house or owner == tx.user_id,
+      )
     kept_only_own = tx.keeps_rule("a visitor changes only their own fixtures", only_own)
     proved require kept_only_own
 
-    // The rule above lets house staff make a fixture their own. This one binds them too.
+    // The rule above lets house staff give a fixture any owner. This one binds them too. A fixture
+    // that's only been renamed is a new row, but nobody has added it.
     owners_are_fixed = fixtures.all_changes(before.fixtures, (_, was, now) => {
-      now is none or now?.owner == (was?.owner else tx.user_id)
+      now is none
+        or now?.owner == (was?.owner else tx.user_id)
+        or (was is none and is_renamed(now, before.fixtures, fixtures))
     })
 
     kept_owners = tx.keeps_rule("a fixture's owner is whoever added it", owners_are_fixed)

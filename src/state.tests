@@ -110,3 +110,32 @@ test "even house staff can't take over a fixture, give one away or add one for s
   expect may_house(state => state.fixtures.put(name, Fixture { ..light("ann", true), address: 2 }))
   expect not may_house(state => state.fixtures.put(name, light(owner, true)))
 }
+
+// Takes Ann's "spare" off the sheet, and puts this fixture there under each of these names.
+fn replace_spare(edit state: State, names: [Str], fixture: Fixture) {
+  state.fixtures.remove("spare")
+  for name in names { state.fixtures.put(name, fixture) }
+}
+
+test "a fixture keeps its owner under a new name, which only they or house staff can give it" {
+  (id, rank, allowed) = each(
+    ("ann", access.visitor_rank, true),
+    ("house:hal", access.house_rank, true),
+    ("bo", access.visitor_rank, false),
+    ("ann", access.stagehand_rank, false),
+  )
+
+  expect is_allowed(id, rank, state => replace_spare(edit state, ["new"], light("ann", false)))
+    == allowed
+}
+
+test "house staff can't pass off a fixture that they add for someone else as a renamed one" {
+  spare = light("ann", false)
+  expect not may_house(state => replace_spare(edit state, ["new"], light("bo", false)))
+  expect not may_house(state => replace_spare(edit state, ["new"], Fixture { ..spare, address: 2 }))
+  expect not may_house(state => replace_spare(edit state, ["new", "twin"], spare))
+  expect not may_house(state => {
+    state.fixtures.put("spare", Fixture { ..spare, address: 2 })
+    state.fixtures.put("new", spare)
+  })
+}
