@@ -6,6 +6,7 @@ import server/verbs { Verbs }
 import ./access { Patcher }
 import ./conflict
 import ./plan { Action, Edits, NewFixture }
+import ./renaming
 import ./sheet { Fixture, Name }
 import ./state { CrewMember, State, database }
 
@@ -15,6 +16,7 @@ pub fn add_routes(edit router: http.Router<Text>) {
   router.write("POST /fixtures", add)
   router.write("PATCH /fixtures/:name", change)
   router.write("DELETE /fixtures/:name", remove)
+  router.write("POST /fixtures/:name/rename", rename)
 }
 
 data FixtureView is Json {
@@ -143,5 +145,15 @@ fn remove(patcher: Patcher, request: Request, name: Name) -> Response {
     found = plan.apply(edit current, tx, plan.of_one(name, :remove))
     if not found.is_empty() { return conflict.refusal(found) }
     http.empty(204)
+  })
+}
+
+data Rename is Json { to: Name }
+
+fn rename(patcher: Patcher, request: Request, name: Name, asked: Rename) -> Response {
+  database.write(request, patcher.caller, (current, tx) => {
+    found = renaming.apply(edit current.fixtures, tx, name, asked.to)
+    if not found.is_empty() { return conflict.refusal(found) }
+    http.json_of(200, find(current, asked.to))
   })
 }

@@ -213,6 +213,8 @@ fn set_up_tour(name: Str) -> Customer {
   lights = [locked(light("{name}-4", 10, 0, 81)), light("{name}-5", 10, 0)]
   truss = group([universe], [name], ["{name}-1", "{name}-2"], lights)
   preview_and_save(house(), placing([truss]))
+  renamed = json.object().put("to", "{name}-6").finish()
+  expect visitor.post("/fixtures/{name}-1/rename", renamed).status() == 200
 
   Customer {
     people: [house(), visitor, stagehand],

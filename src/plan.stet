@@ -1,5 +1,5 @@
-// Changes to the fixtures. Every route that makes one goes through `apply`, so a change to one
-// fixture is just a small repatch.
+// Changes to the fixtures. Every route that makes one, other than a rename, goes through `apply`,
+// so a change to one fixture is just a small repatch.
 import json { Json }
 import server/saved_state { Tx }
 import ./access

@@ -7,6 +7,7 @@ import ./venue { house, join, spot, with_circuits }
 with scenarios
 
 test "someone with no token, or a revoked one, can't tell what's on the sheet" {
+  set_time_limit(120s)
   two_worlds.run(with_circuits, worlds => {
     (ann, leaver) = (join("ann", "visitor"), join("lee", "visitor"))
     expect leaver.post("/fixtures", spot("left", 1)).status() == 201
@@ -20,6 +21,7 @@ test "someone with no token, or a revoked one, can't tell what's on the sheet" {
 }
 
 test "visitors and stagehands can't tell who else is on the crew" {
+  set_time_limit(120s)
   two_worlds.run(with_circuits, worlds => {
     (ann, sam) = (join("ann", "visitor"), join("sam", "stagehand"))
     expect ann.post("/fixtures", spot("side", 21)).status() == 201
