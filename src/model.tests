@@ -50,6 +50,7 @@ type Step =
   | repatch(Person, Items)
   | place(Person, Items, Trusses)
   | one_by_one(Person, Item)
+  | rename(Person, Label, to: Label)
   | limit(Wire, Small)
   | unwire(Wire)
   | replace_token(Member)
@@ -514,6 +515,32 @@ fn Model.patch_one(edit self, client: TestClient, person: Person, wish: Wish) {
   }
 }
 
+fn Model.rename(edit self, client: TestClient, person: Person, name: Str, to: Str) {
+  reply = client.post("/fixtures/{name}/rename", json.object().put("to", to).finish())
+  if @barred(person) is some(status) {
+    expect reply.status() == status
+    return
+  }
+
+  if @light(name) is none {
+    expect reply.status() == 404
+    return
+  }
+
+  // It's refused as a change that sends no fields would be.
+  var (next, faults) = @after(person, [Wish { verb: :change, name }])
+  if @lights.any(other => other.name != name and other.name == to) {
+    faults.push(Fault { kind: "name_taken", fixture: to })
+  }
+
+  for edit light in next.lights {
+    if light.name == name { light.name = to }
+  }
+
+  @settle(reply, 200, next, faults)
+  if faults.is_empty() { expect json.decode_strict<Light>(reply.body) == @light(to) }
+}
+
 fn Model.set_limit(edit self, circuit: Str, watts: Int) {
   var next = copy self
   next.limits[circuit] = watts
@@ -612,6 +639,7 @@ fn compare_with_model(steps: [Step]) {
         :one_by_one(person, item) => for wish in model.wishes(item) {
           model.patch_one(tokens.of(person), person, wish)
         }
+        :rename(person, label, to) => model.rename(tokens.of(person), person, label.name, to.name)
         :limit(wire, level) => model.set_limit(wire.name, 500 * level)
         :unwire(wire) => model.remove_circuit(wire.name)
         :replace_token(member) => model.replace_token(edit tokens, member)

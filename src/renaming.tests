@@ -1,4 +1,5 @@
 import json
+import tasks
 import server/scenarios { Reply, TestClient, anonymous, kill, start }
 import ./tour { locked, places, told }
 import ./venue { house, join, set_limit, sheet_text, spot, with_server }
@@ -127,5 +128,41 @@ test "a retry gets the first reply, and doesn't rename the fixture that has the 
     again = rename(keyed, "spot", "ann-spot")
     expect again.status() == 200 and again.body == first.body
     expect places() == "rig 1/11-20 a, ann-spot 1/31-40 a, spot 1/41-50 a"
+  })
+}
+
+// With `only: []` there are no faults, and just the order of the server's tasks changes.
+test "when two fixtures are given one name at once, just one gets it" {
+  with_sheet((ann, _) => {
+    (anns, hals) = simulate(
+      only: [],
+      () => tasks.all(() => rename(ann, "spot", "key"), () => rename(house(), "rig", "key")),
+    )
+
+    if anns.status() == 200 {
+      expect told(hals) == "409: name_taken key"
+      expect places() == "rig 1/11-20 a, key 1/31-40 a, wash 1/41-50 a"
+    } else {
+      expect told(anns) == "409: name_taken key" and hals.status() == 200
+      expect places() == "key 1/11-20 a, spot 1/31-40 a, wash 1/41-50 a"
+    }
+  })
+}
+
+test "when one fixture is given two names at once, a reader sees it under exactly one" {
+  with_sheet((ann, bo) => {
+    before = sheet_text()
+    (anns, hals, seen) = simulate(
+      only: [],
+      () => tasks.all(
+        () => rename(ann, "spot", "key").status(),
+        () => rename(house(), "spot", "fill").status(),
+        () => bo.get("/sheet").body,
+      ),
+    )
+
+    expect (anns, hals) is (200, 404) | (404, 200)
+    after = before.replace(`"spot"`, if anns == 200 { `"key"` } else { `"fill"` })
+    expect sheet_text() == after and (seen == before or seen == after)
   })
 }

@@ -34,6 +34,7 @@ test "whatever fails, each kind of write outlasts a power loss once it's acknowl
     ("DELETE", "/circuits/a2", "", "a1=1000 a@1 ann 200"),
     ("POST", "/fixtures", spot("b", 11)[..], "a1=1000 a2=1000 a@1 b@11 ann 200"),
     ("PATCH", "/fixtures/a", `{"address":5,"locked":true}`, "a1=1000 a2=1000 a@5:locked ann 200"),
+    ("POST", "/fixtures/a/rename", `{"to":"b"}`, "a1=1000 a2=1000 b@1 ann 200"),
     ("DELETE", "/fixtures/a", "", "a1=1000 a2=1000 ann 200"),
     ("POST", "/crew", `{"name":"bo","role":"visitor"}`, "a1=1000 a2=1000 a@1 ann bo 200"),
     ("POST", "/crew/ann/token", "", "a1=1000 a2=1000 a@1 ann 401"),

@@ -1,5 +1,5 @@
 // Takes the built server to its limits, with real sockets and files: a full sheet with the longest
-// names, the largest repatches and placings, a crowd that saves at once, and a kill.
+// names, the largest repatches and placings, renames, a crowd that saves at once, and a kill.
 import exec
 import json { Json }
 import settings
@@ -218,6 +218,29 @@ fn race_for_one_address(api: web.Client) {
   }
 }
 
+// Ann's "spot" takes the place of one fixture, so the sheet is still full.
+fn rename_on_full_sheet(api: web.Client, url: Url) {
+  joined = send(api, "POST", "/crew", `{"name":"ann","role":"visitor"}`)
+  token = json.parse(joined.body).at("token").text()
+  ann = web.Client { site: web.site(url), auth: web.bearer_from_secret(token, url) }
+  _ = repatch(api, "one removed", Repatch { remove: [long_name(0)] }, 200)
+  _ = repatch(ann, "one added", Repatch { add: [Fixture { ..fixture(0), name: "spot" }] }, 200)
+
+  rename(ann, "spot", "ann-spot")
+  rename(api, "ann-spot", long_name(0))
+}
+
+fn rename(api: web.Client, name: Str, to: Str) {
+  expected = api.get_json<Sheet>("/sheet").fixtures
+    .map(it => if it.name == name { Fixture { ..it, name: to } } else { it })
+  began = Clock.monotonic()
+  response = send(api, "POST", "/fixtures/{name}/rename", json.object().put("to", to).finish())
+  Console.print("a rename: {response.status} in {(Clock.monotonic() - began).ms()} ms")
+  if response.status != 200 { panic("a rename got {response.status}") }
+  if expected.size != fixture_count { panic("the sheet wasn't full") }
+  if api.get_json<Sheet>("/sheet").fixtures != expected { panic("more than a name changed") }
+}
+
 fn main() {
   url = settings.url("URL") else panic("URL isn't set")
   api = web.Client { site: web.site(url), auth: web.bearer_from_secret(house_token, url) }
@@ -226,6 +249,7 @@ fn main() {
   try_largest_repatches(api)
   race_for_one_address(api)
   try_largest_placings(api)
+  rename_on_full_sheet(api, url)
 
   saved = api.get_json<Sheet>("/sheet")
   if saved.fixtures.size != fixture_count { panic("the sheet isn't full") }
