@@ -151,7 +151,13 @@ fn remove(patcher: Patcher, request: Request, name: Name) -> Response {
 data Rename is Json { to: Name }
 
 fn rename(patcher: Patcher, request: Request, name: Name, asked: Rename) -> Response {
+  claim before renaming.apply(_, _, from, to) { from == name and to == asked.to }
+
   database.write(request, patcher.caller, (current, tx) => {
+    claim if succeeds {
+      last renaming.apply returned named and conflict.reports(result, named, 200)
+    }
+
     found = renaming.apply(edit current.fixtures, tx, name, asked.to)
     if not found.is_empty() { return conflict.refusal(found) }
     http.json_of(200, find(current, asked.to))

@@ -110,7 +110,7 @@ spec fn leads_to(plan: Plan, groups: [Group], tx: Tx, before: Fixtures, after: F
 }
 
 // Whether this is the conflict that the action on `name` has to get, if the fixture was `was`.
-spec fn is_refusal_of(
+pub spec fn is_refusal_of(
   conflict: Conflict,
   name: Str,
   action: Action,
@@ -245,6 +245,8 @@ pub fn apply(edit current: State, tx: Tx, plan: Plan, groups: [Group] = []) -> L
   } else {
     identical(current, old current)
   }
+
+  claim if succeeds and result.is_empty() { state.is_safe(current.fixtures, current.circuits) }
 
   // Only the sheet that it would leave behind counts, so a swap is never refused on the way.
   // Placing takes the first fit, so it may miss a sheet that would be safe.

@@ -3,10 +3,61 @@ import error
 import server/saved_state { Tx }
 import ./access
 import ./conflict { Conflict, Named }
-import ./state { Fixtures }
+import ./plan { Edits }
+import ./sheet { Fixture }
+import ./state { Circuits, Fixtures }
+
+// Whether the fixture called `name` is now called `to`, which no other was, and nothing else
+// differs.
+spec fn is_renaming(before: Fixtures, after: Fixtures, name: Text, to: Text) -> Bool {
+  before.row(name) is not none and (to == name or before.row(to) is none) and every each: Text {
+    after.row(each)
+      == if each == to { before.row(name) } else if each == name { none } else { before.row(each) }
+  }
+}
+
+// Whether the rename has to get this conflict: the one that a change would, or `name_taken`.
+spec fn is_refusal_of(conflict: Conflict, tx: Tx, before: Fixtures, name: Text, to: Text) -> Bool {
+  plan.is_refusal_of(conflict, name, :change(Edits {}), tx, before.row(name))
+    or (conflict is :name_taken(it)
+      and it.fixture == to
+      and to != name
+      and before.row(to) is not none)
+}
+
+// How many times this very light is on the sheet, in the same place and under any name.
+spec fn times_patched(fixtures: Fixtures, light: Fixture) -> Int {
+  fixtures.sum(each => if each == light { 1 } else { 0 })
+}
 
 // Renames the fixture, or changes nothing and returns the conflicts.
 pub fn apply(edit fixtures: Fixtures, tx: Tx, name: Str, to: Str) -> List<Conflict> {
+  claim fails == (tx.role < 1 or (old fixtures).row(name) is none)
+  claim if succeeds and result.is_empty() {
+    is_renaming(old fixtures, fixtures, name, to)
+  } else {
+    identical(fixtures, old fixtures)
+  }
+
+  claim every conflict: Conflict {
+    if succeeds {
+      result.has(conflict) == is_refusal_of(conflict, tx, old fixtures, name, to)
+    }
+  }
+
+  // However it ends, no light is lost, doubled or moved, and no circuit's load changes.
+  claim every light: Fixture {
+    times_patched(fixtures, light) == times_patched(old fixtures, light)
+  }
+
+  claim every circuit: Text {
+    sheet.load_on(fixtures.entries(), circuit) == sheet.load_on((old fixtures).entries(), circuit)
+  }
+
+  claim every circuits: Circuits {
+    if state.is_safe(old fixtures, circuits) { state.is_safe(fixtures, circuits) }
+  }
+
   access.require_patcher(tx)
   fixture = error.found(fixtures.get(name))
   var found = List<Conflict>()
