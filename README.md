@@ -44,6 +44,7 @@ The last one gets 409:
 | `GET /fixtures/:name` | everyone | Shows one fixture |
 | `POST /fixtures` | visitors, house | Adds one, with the fields above. `locked` is optional |
 | `PATCH /fixtures/:name` | visitors, house | Changes the fields that are sent, which may be any but `name` |
+| `POST /fixtures/:name/rename` | visitors, house | Takes `{"to": "new-name"}`, changes only the name, and shows the fixture. The old name is free at once, and renaming it to its own name changes nothing |
 | `DELETE /fixtures/:name` | visitors, house | Removes one |
 | `POST /repatch` | visitors, house | Takes the lists `add`, `change`, `remove` (names) and `place`, and does all of it or nothing |
 | `POST /repatch/preview` | visitors, house | Gives the reply that `POST /repatch` would, and saves and reserves nothing |
@@ -53,8 +54,8 @@ The last one gets 409:
 | `POST /crew/:name/token` | house | Gives them a new token, and ends the old one |
 | `DELETE /crew/:name/token` | house | Revokes their token |
 
-Each of these needs a token, and `GET /healthz` doesn't. A visitor may change only their own
-unlocked fixtures, and can't lock one. To retry a write safely, send an `idempotency-key` header.
+Each of these needs a token, and `GET /healthz` doesn't. A visitor may change or rename only their
+own unlocked fixtures, and can't lock one. To retry a write safely, send an `idempotency-key` header.
 A retry is never done again. It gets the first reply, or 409 `already_done` if that was over 1,024
 bytes, as it is for more than about a dozen placed lights. `GET /sheet` then shows where they went.
 A preview ignores the header, so the real request may use the same key.
@@ -69,7 +70,7 @@ A change that the sheet refuses has a list of `conflicts`, each with a `kind`:
 | `unknown_circuit` | 409 | A fixture would be on a circuit that doesn't exist |
 | `no_address`, `no_power` | 409 | A light to place found no free run, or no circuit that could carry it |
 | `no_such_circuit` | 409 | A group lists a circuit that doesn't exist |
-| `name_taken`, `unknown_fixture` | 409 | A fixture to add is there already, or one to change, move or remove isn't |
+| `name_taken`, `unknown_fixture` | 409 | A fixture already has the name to add or to rename to, or one to change, move or remove isn't |
 | `repeated` | 409 | The repatch lists a fixture more than once |
 | `locked`, `not_yours`, `may_not_lock` | 403 | A visitor may not do that. One of these makes the whole reply a 403 |
 
@@ -116,11 +117,12 @@ tables and for saving changes one at a time, and sign-in's word for who is calli
   the end of its universe or on a missing circuit, or a circuit over its limit.
 - Only house staff can change circuits, tokens or a locked fixture, or lock one. A visitor can
   change only their own fixtures, and a stagehand can change nothing.
-- Even house staff can't change a fixture's owner, or add one in someone else's name. Nor can they
-  change a crew member's role, free their name, or give them a name like `house:hal`.
+- Even house staff can't change a fixture's owner, or add one in someone else's name. Someone
+  else's fixture can get a new name only if it leaves its old one, unaltered, in the same change.
+- Nor can they change a crew member's role, free their name, or give them a name like `house:hal`.
 - Each route but `GET /healthz` asks for a token.
 
-**Proved of the four routes that change fixtures, and of the preview:**
+**Proved of the four routes that add, change and remove fixtures, and of the preview:**
 - What the route hands to `plan.apply` is each entry of the parsed request, as it was sent, and no
   others. A repatch that lists a fixture twice gets a refusal that names just the repeated ones.
 - For a visitor or house staff, `plan.apply` either does just what was asked, and touches nothing
@@ -140,6 +142,14 @@ tables and for saving changes one at a time, and sign-in's word for who is calli
   or has the route's success status if there are none. The proof stops there, before the library
   saves the change and sends the reply. It also leaves out a request that fails, as with a 404.
 
+**Proved of a rename,** from the parsed request to the reply that the change makes, as above:
+- It never loses, doubles or moves a light, or changes a circuit's load.
+- If a visitor or house staff rename a fixture that's there, it ends up under the new name alone,
+  with its owner, its lock and all else as they were, and no other fixture is touched. Or else
+  nothing changes, and the reply has the conflicts, with 403 or 409.
+- Those are the `locked` or `not_yours` that a change would get, and `name_taken` if another fixture
+  has the new name. There are no others. That a missing fixture gets 404 is only tested.
+
 **Proved of the two searches for places,** `addresses.find` and `power.find`: a run that's found
 stays inside its universe and is shared with no fixture or other light, and a circuit that's found
 exists and stays within its limit. A light is left short only if the fixtures and the other lights
@@ -156,8 +166,9 @@ token. That the routes add nothing to those answers is only tested. A fixture do
 **Only tested:**
 - That a token signs in the right person with the right role, stops working once it's revoked or
   replaced, even after a restart, and is never written to the disk.
-- Parsing a request, that a valid one gets as far as `plan.apply`, what the reads and the successful
-  replies show, that no conflict is listed twice, and the replies of the circuit and crew routes.
+- Parsing a request, that a valid one gets as far as `plan.apply` or `renaming.apply`, what the
+  reads and the successful replies show, that no conflict is listed twice, and the replies of the
+  circuit and crew routes.
   Generated requests to each route but `POST /crew` are compared with a plain model, which says what
   status and which conflicts each has to get.
 - Which place each light gets, by the three steps above, and the order of `placed`. The model places
@@ -166,8 +177,9 @@ token. That the routes add nothing to those answers is only tested. A fixture do
   run the same function, and the model previews each repatch. A preview can't foresee a full disk.
 - That no route tells someone without a token what's on the sheet, or tells a visitor or a
   stagehand who else is on the crew.
-- People saving at once. For each route that writes, that a crash, a power loss or a full disk never
-  loses an acknowledged change or leaves half of one.
+- People saving at once, and that a reader never sees half of a rename or a repatch. For each route
+  that writes, that a crash, a power loss or a full disk never loses an acknowledged change or leaves
+  half of one.
 - The largest sheet, on the built program. Moving all 10,000 fixtures takes about 0.1 s, and moving
   one of them about 10 ms. Placing a full sheet takes about 0.2 s.
 - That on a server with 128 MB, others can still save after one visitor has stored all they can,
