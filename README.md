@@ -111,68 +111,68 @@ light that's left short. One that gets `name_taken` or `unknown_fixture` takes n
 
 ## What's proved, and what's only tested
 
-**Proved of every route,** including any that's added later. The proofs take the store's word for its
-tables and for saving changes one at a time, and sign-in's word for who is calling.
+The proofs take the store's word for its tables and for saving changes one at a time, sign-in's word
+for who is calling, and people's word for their lights' channels and watts.
+
+**Proved of every route,** including any that's added later:
 - Starting from an empty sheet, no route can leave two fixtures sharing an address, a fixture past
-  the end of its universe or on a missing circuit, or a circuit over its limit.
+  the end of its universe or on a missing circuit, or a circuit over its saved limit.
 - Only house staff can change circuits, tokens or a locked fixture, or lock one. A visitor can
   change only their own fixtures, and a stagehand can change nothing.
-- Even house staff can't change a fixture's owner, or add one in someone else's name. Someone
-  else's fixture can get a new name only if it leaves its old one, unaltered, in the same change.
-- Nor can they change a crew member's role, free their name, or give them a name like `house:hal`.
+- Even house staff can't change a fixture's owner, or add one in someone else's name. They can
+  rename someone's fixture, but can't copy it that way.
+- Nobody can change a crew member's role, or free their name for someone else. A new member's name
+  follows the rules for names. That those keep out a name like `house:hal` is only tested.
 - Each route but `GET /healthz` asks for a token.
 
-**Proved of the four routes that add, change and remove fixtures, and of the preview:**
-- What the route hands to `plan.apply` is each entry of the parsed request, as it was sent, and no
-  others. A repatch that lists a fixture twice gets a refusal that names just the repeated ones.
-- For a visitor or house staff, `plan.apply` either does just what was asked, and touches nothing
-  else, or does nothing and gives at least one conflict. With no groups, it has none if the caller
-  may take each step and the sheet that it leaves is safe, so a swap is never refused for a clash
-  along the way.
-- A placed light is in one of its group's universes and on one of its circuits. A move changes
-  nothing else about it but its address.
-- Each of its conflicts is true of the request, or of the sheet that the request would leave, down
-  to its addresses, watts and fixtures. None is left out: each step that can't be taken is named,
-  as is each overloaded circuit, and each fixture that would overlap, spill or have no circuit.
-  So is each missing circuit that a group lists. A light gets `no_address` or `no_power` just when
-  it's left with no place, but that it gets the right one of the two is only tested.
-  A fixture is named at each address that it would share, but where three or more would share the
-  same one, that doesn't cover each pair of them.
-- The reply that the change makes has just those conflicts in its JSON, with 403 or 409 as above,
-  or has the route's success status if there are none. The proof stops there, before the library
-  saves the change and sends the reply. It also leaves out a request that fails, as with a 404.
+**Proved of the code that adds, changes, removes, places and renames fixtures.** That's `plan.apply`,
+which the preview uses too, and `renaming.apply`. One gap applies to all of this list: it's only
+tested that each route runs this code on the real sheet, and changes nothing else.
+- It's given each entry of the parsed request, as it was sent, and no others. A repatch that lists a
+  fixture twice gets a refusal that names just the repeated ones.
+- It either does just what was asked, and touches nothing else, or does nothing and gives at least
+  one conflict.
+- A change with no groups has no conflict if the caller may take each step and the sheet that it
+  leaves is safe. So a swap is never refused for a clash along the way.
+- A placed light is in one of its group's universes and on one of its circuits. A move changes only
+  its universe, address and circuit.
+- A rename never loses, doubles or moves a light, or changes a circuit's load. The fixture ends up
+  under the new name alone, with its owner, its lock and all else as they were.
+- A rename's only conflicts are the `locked` or `not_yours` that a change would get, and
+  `name_taken` if another fixture has the new name.
+- Each conflict is true of the request, or of the sheet that it would leave, down to the addresses,
+  watts and fixtures. But `no_address` and `no_power` are proved only to mean that the light wasn't
+  placed, and not that there was no room for it.
+- No conflict is left out. A refusal names each step that can't be taken, each overloaded circuit,
+  each missing circuit that a group lists, and each fixture that would overlap, spill, have no circuit
+  or go unplaced. Where three or more would share an address, it names each, but maybe not each pair.
+- The route's reply has just those conflicts, with 403 or 409 as above, or has its success status if
+  there are none. This leaves out other failures, such as a 404, and saving and sending the reply.
 
-**Proved of a rename,** from the parsed request to the reply that the change makes, as above:
-- It never loses, doubles or moves a light, or changes a circuit's load.
-- If a visitor or house staff rename a fixture that's there, it ends up under the new name alone,
-  with its owner, its lock and all else as they were, and no other fixture is touched. Or else
-  nothing changes, and the reply has the conflicts, with 403 or 409.
-- Those are the `locked` or `not_yours` that a change would get, and `name_taken` if another fixture
-  has the new name. There are no others. That a missing fixture gets 404 is only tested.
-
-**Proved of the two searches for places,** `addresses.find` and `power.find`: a run that's found
-stays inside its universe and is shared with no fixture or other light, and a circuit that's found
-exists and stays within its limit. A light is left short only if the fixtures and the other lights
-leave it no room. That they're given the right sheet and lights is only tested, but a slip there
-couldn't save an unsafe sheet.
+**Proved of the searches for places,** `addresses.find` and `power.find`: a run that's found stays
+inside its universe and is shared with nothing, and a circuit that's found exists and stays within
+its limit. A search comes up empty only if the fixtures and the other lights leave no room. It's
+only tested that they're given the right sheet and lights, and that their answers are used. A slip
+there could refuse lights that fit, but couldn't save an unsafe sheet.
 
 **Proved of the preview:** its change is always a dry run, which the store discards. No other module
 may discard a change.
 
-**Proved of the two reads:** `GET /sheet` and `GET /fixtures/:name` get their replies from
-`sheet_view` and `find`, whose answers, including a 404, don't depend on the crew list or on anyone's
-token. That the routes add nothing to those answers is only tested. A fixture does show its owner.
+**Proved of the two reads:** the code that builds the replies to `GET /sheet` and
+`GET /fixtures/:name` gives the same answers whoever is on the crew, and whatever their tokens are.
+That the routes add nothing to those answers is only tested. A fixture does show its owner.
 
 **Only tested:**
 - That a token signs in the right person with the right role, stops working once it's revoked or
   replaced, even after a restart, and is never written to the disk.
-- Parsing a request, that a valid one gets as far as `plan.apply` or `renaming.apply`, what the
-  reads and the successful replies show, that no conflict is listed twice, and the replies of the
-  circuit and crew routes.
-  Generated requests to each route but `POST /crew` are compared with a plain model, which says what
-  status and which conflicts each has to get.
-- Which place each light gets, by the three steps above, and the order of `placed`. The model places
-  lights too.
+- Parsing a request, that a valid one is acted on, that a missing fixture gets 404, what the reads
+  and the successful replies show, and that no conflict is listed twice. Generated requests to each
+  route but `POST /crew` are compared with a plain model, which says what status and which conflicts
+  each has to get.
+- What the circuit and crew routes save and reply, such as that a circuit gets the limit that was sent.
+- That lights are placed when the three steps above find room, which place each gets, which of
+  `no_address` and `no_power` it gets otherwise, and the order of `placed`. The model places lights too.
+- That a retry never saves a change twice.
 - That a preview gets the same status and body as saving, and leaves the sheet as it was. The two
   run the same function, and the model previews each repatch. A preview can't foresee a full disk.
 - That no route tells someone without a token what's on the sheet, or tells a visitor or a
