@@ -1,27 +1,9 @@
-import json
 import tasks
 import server/scenarios { Reply, TestClient, anonymous, kill, start }
-import ./tour { locked, places, told }
+import ./tour { places, rename, told, with_sheet }
 import ./venue { house, join, set_limit, sheet_text, spot, with_server }
 
 with scenarios
-
-// Circuit "a" is at its limit of 2,000 W, with the locked "rig" and Ann's "spot" and "wash". The
-// scene is given Ann and Bo.
-fn with_sheet(scene: fn(TestClient, TestClient)) {
-  with_server(() => {
-    expect set_limit("a", 2000).status() == 201
-    expect house().post("/fixtures", locked(spot("rig", 11, "a", 1000))).status() == 201
-    ann = join("ann", "visitor")
-    expect ann.post("/fixtures", spot("spot", 31, "a", 600)).status() == 201
-    expect ann.post("/fixtures", spot("wash", 41, "a", 400)).status() == 201
-    scene(ann, join("bo", "visitor"))
-  })
-}
-
-fn rename(client: TestClient, name: Str, to: Str) -> Reply {
-  client.post("/fixtures/{name}/rename", json.object().put("to", to).finish())
-}
 
 test "a fixture that its owner or house staff rename changes in nothing else, owner included" {
   is_by_house = each(false, true)

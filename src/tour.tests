@@ -1,4 +1,4 @@
-// Helpers for the tests of placing and previews.
+// Helpers for the tests in which a tour patches around the rig.
 import json { Json }
 import server/scenarios { Reply, TestClient }
 import ./venue { house, join, set_limit, spot, with_server }
@@ -13,6 +13,23 @@ pub fn with_rig(scene: fn(TestClient)) {
     expect ann.post("/fixtures", spot("spot", 31, "b")).status() == 201
     scene(ann)
   })
+}
+
+// Circuit "a" is at its limit of 2,000 W, with the locked "rig" and Ann's "spot" and "wash". The
+// scene is given Ann and Bo.
+pub fn with_sheet(scene: fn(TestClient, TestClient)) {
+  with_server(() => {
+    expect set_limit("a", 2000).status() == 201
+    expect house().post("/fixtures", locked(spot("rig", 11, "a", 1000))).status() == 201
+    ann = join("ann", "visitor")
+    expect ann.post("/fixtures", spot("spot", 31, "a", 600)).status() == 201
+    expect ann.post("/fixtures", spot("wash", 41, "a", 400)).status() == 201
+    scene(ann, join("bo", "visitor"))
+  })
+}
+
+pub fn rename(client: TestClient, name: Str, to: Str) -> Reply {
+  client.post("/fixtures/{name}/rename", json.object().put("to", to).finish())
 }
 
 pub fn locked(fixture: Str) -> Text { fixture.replace("}", `,"locked":true}`) }
