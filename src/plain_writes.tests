@@ -1,7 +1,7 @@
 // A write that has a query or a condition is refused, and changes nothing.
-import server/scenarios { anonymous }
+import server/scenarios { Reply, TestClient, anonymous, served_routes, stored_rows }
 import ./tour { with_sheet }
-import ./venue { house, join, sheet_text }
+import ./venue { house, join, set_limit, sheet_text, spot }
 
 with scenarios
 
@@ -66,4 +66,82 @@ test "a refused query leaves its key free" {
     saved = keyed.post("/repatch", strike)
     expect saved.status() == 200 and saved.int_at("removed") == 1
   })
+}
+
+data Write { route: Text, name: Text = "", body: Text = "", is_for_house: Bool = false }
+
+// A request to each route that writes. Each one works if they're sent in this order.
+fn writes() -> List<Write> {
+  [
+    Write { route: "POST /fixtures", body: spot("new", 101, "a", 0) },
+    Write { route: "PATCH /fixtures/:name", name: "new", body: `{"address":201}` },
+    Write { route: "POST /fixtures/:name/rename", name: "new", body: `{"to":"old"}` },
+    Write { route: "DELETE /fixtures/:name", name: "old" },
+    Write { route: "POST /repatch/preview", body: strike },
+    Write { route: "POST /repatch", body: strike },
+    for_house("PUT /circuits/:name", "b", `{"limit_watts":5}`),
+    for_house("DELETE /circuits/:name", "b"),
+    for_house("POST /crew", body: `{"name":"cy","role":"visitor"}`),
+    for_house("POST /crew/:name/token", "cy"),
+    for_house("DELETE /crew/:name/token", "cy"),
+  ]
+}
+
+fn for_house(route: Str, name: Str = "", body: Str = "") -> Write {
+  Write { route, name, body, is_for_house: true }
+}
+
+type Extra = query(Text) | header(Text, lines: List<Text>)
+
+fn Write.send(self, take client: TestClient, extra: Extra? = none) -> Reply {
+  [method, pattern] = @route.words().list() else panic("a route is a method and a path")
+  var sender = client, target = pattern.replace(":name", @name)
+  match extra {
+    some(:query(text)) => target += "?{text}"
+    some(:header(name, lines)) => for line in lines { sender.headers.push((name, line)) }
+    none => {}
+  }
+
+  sender.call(method, target, @body)
+}
+
+test "every route that writes refuses any query or condition, and saves nothing, not even a key" {
+  set_time_limit(120s)
+  queries = ["x=1", "x", "x=", "=", "&", "?", "%20", "a=1&a=2"].map(text => Extra.query(text))
+  values: List<List<Text>> = [["*"], [""], [`"a"`, `W/"b"`], ["Fri, 01 Jan 2100 00:00:00 GMT"]]
+  conditions = ["If-Match", "if-none-match", "IF-UNMODIFIED-SINCE"].flat_map(name => {
+    values.map(lines => Extra.header(name, lines))
+  })
+
+  extra = each(queries + conditions)
+  with_sheet((ann, _) => {
+    // A route that's added later has to be listed too.
+    for (method, pattern) in served_routes() {
+      expect method == "GET" or writes().any(write => write.route == "{method} {pattern}")
+    }
+
+    sam = join("sam", "stagehand")
+    for at, write in writes() {
+      (allowed, barred) = if write.is_for_house { (house(), ann) } else { (ann, sam) }
+      keyed = allowed.with_header("idempotency-key", "k{at}")
+      before = stored_rows()
+      expect write.send(anonymous(), extra).status() == 401
+      expect write.send(barred, extra).status() == 403
+      expect_refused(write.send(keyed, extra), extra)
+      expect_refused(write.send(house(), extra), extra)
+      expect_refused(Write { ..write, name: "NOT-A-NAME", body: "[" }.send(keyed, extra), extra)
+      expect stored_rows() == before
+
+      // Nothing else was wrong with it. Once it's saved, it isn't taken for a retry either.
+      expect write.send(keyed).status() is 200 | 201 | 204
+      expect_refused(write.send(keyed, extra), extra)
+    }
+  })
+}
+
+fn expect_refused(reply: Reply, extra: Extra) {
+  expect reply.status() == 400
+  message = reply.text_at("message")
+  expect message.contains("query") == (extra is :query(_))
+  expect message.contains("header") == (extra is :header(_, _))
 }
