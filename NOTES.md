@@ -23,6 +23,8 @@ None.
 13. One visitor's kept replies never stop others from saving.
 14. A rename never loses or doubles a light. At every moment it's on the sheet under exactly one name.
 15. A rename never moves a light, or changes a circuit's load.
+16. A write that has a query, or an `If-Match`, `If-None-Match` or `If-Unmodified-Since` header,
+    never changes anything.
 
 ## Other rules
 - The name of a fixture, a circuit or a crew member is 1 to 64 lower-case letters, digits, hyphens
@@ -42,6 +44,8 @@ None.
   in its groups, and any other body 64 KiB.
 - An `idempotency-key` lasts a day, and each person may have 20,000 at a time. After that, their
   writes with a new key get 429, and those with no key still work.
+- A write's query or condition gets 400 even if the header is empty, the name in the path or the
+  body is bad, or it's a retry of a write that was saved. With both, the message names the query.
 - A token is never sent twice, so repeating a request that made one gets 409 `already_done`. If its
   reply was lost, ask for a new token.
 - As a fixture's `owner`, house staff appear as `house:NAME`.

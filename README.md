@@ -60,6 +60,13 @@ A retry is never done again. It gets the first reply, or 409 `already_done` if t
 bytes, as it is for more than about a dozen placed lights. `GET /sheet` then shows where they went.
 A preview ignores the header, so the real request may use the same key.
 
+**There are no conditional writes.** A request acts on whichever fixture has the name when it
+arrives, which may not be the one that you last saw. A `POST`, `PUT`, `PATCH` or `DELETE`, even a
+preview, gets 400 and changes nothing if it has a query, or an `If-Match`, `If-None-Match` or
+`If-Unmodified-Since` header. A bare `?` isn't a query. That 400 comes after the 401 for no token and
+the 403 for a role that may not use the route, and before a conflict or a missing fixture's 404.
+Reads ignore a query and those headers.
+
 A change that the sheet refuses has a list of `conflicts`, each with a `kind`:
 
 | Kind | Status | Meaning |
@@ -172,6 +179,8 @@ That the routes add nothing to those answers is only tested. A fixture does show
 - What the circuit and crew routes save and reply, such as that a circuit gets the limit that was sent.
 - That lights are placed when the three steps above find room, which place each gets, which of
   `no_address` and `no_power` it gets otherwise, and the order of `placed`. The model places lights too.
+- That a write with a query or a condition gets 400, and changes nothing. The test fails if it
+  leaves out a route.
 - That a retry never saves a change twice.
 - That a preview gets the same status and body as saving, and leaves the sheet as it was. The two
   run the same function, and the model previews each repatch. A preview can't foresee a full disk.

@@ -1,8 +1,10 @@
 // Who may do what. Handlers don't test the caller themselves.
 import error
+import server/http { Request, SignedIn, Staff }
 import server/saved_state { Tx }
 import server/verbs
 import ./conflict { Conflict, Named }
+import ./plain_writes
 import ./sheet { Fixture }
 
 // The ranks that sign-in gives, which a change sees as `tx.role`.
@@ -17,8 +19,30 @@ pub table CrewRole | rank: Int {
   visitor          | visitor_rank
 }
 
-// The caller of a route that's for visitors and house staff.
-pub type Patcher = verbs.HasRole<Text, visitor_rank>
+// A route that writes takes one of these two callers. The library checks the token and the role,
+// then calls `enter`, and only then reads the path and the body.
+
+// A visitor, or one of the house staff.
+pub check Patcher { pub caller: SignedIn<Text> }
+
+pub Patcher is verbs.Caller<Text> {
+  checks = ["no query or condition"]
+  role = visitor_rank
+  fn enter(_by: SignedIn<Text>, request: Request) { plain_writes.require_plain(request) }
+  fn admit(take by: SignedIn<Text>, _given: (), edit _tx: verbs.NoDatabase) -> Patcher {
+    Patcher { caller: by }
+  }
+}
+
+pub check HouseWriter { pub caller: Staff<Text> }
+
+pub HouseWriter is verbs.Caller<Text> {
+  checks = ["no query or condition"]
+  fn enter(_by: Staff<Text>, request: Request) { plain_writes.require_plain(request) }
+  fn admit(take by: Staff<Text>, _given: (), edit _tx: verbs.NoDatabase) -> HouseWriter {
+    HouseWriter { caller: by }
+  }
+}
 
 pub fn is_house(tx: Tx) -> Bool {
   claim result == (tx.role == 2)
@@ -26,8 +50,8 @@ pub fn is_house(tx: Tx) -> Bool {
   tx.role == house_rank
 }
 
-// A route that takes `Staff` or `Patcher` has already made these two tests, but the proof of the
-// rules only sees what's tested inside the change.
+// A route that takes `HouseWriter` or `Patcher` has already made these two tests, but the proof of
+// the rules only sees what's tested inside the change.
 pub fn require_house(tx: Tx) {
   if not is_house(tx) { fail error.forbidden("only house staff may do this") }
 }

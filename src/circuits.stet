@@ -1,9 +1,9 @@
 // The routes by which house staff enter circuits and their limits.
 import error
 import json { Json }
-import server/http { Request, Response, Staff }
+import server/http { Request, Response }
 import server/verbs { Verbs }
-import ./access
+import ./access { HouseWriter }
 import ./conflict
 import ./sheet { Circuit, Name, Watts }
 import ./state { database }
@@ -16,8 +16,8 @@ pub fn add_routes(edit router: http.Router<Text>) {
 data Limit is Json { limit_watts: Watts }
 data LimitView is Json { name: Text, limit_watts: Watts }
 
-fn put_circuit(caller: Staff<Text>, request: Request, name: Name, limit: Limit) -> Response {
-  database.write(request, caller, (current, tx) => {
+fn put_circuit(staff: HouseWriter, request: Request, name: Name, limit: Limit) -> Response {
+  database.write(request, staff.caller, (current, tx) => {
     access.require_house(tx)
     is_new = not current.circuits.has(name)
     var draft = copy current.circuits
@@ -29,8 +29,8 @@ fn put_circuit(caller: Staff<Text>, request: Request, name: Name, limit: Limit) 
   })
 }
 
-fn remove_circuit(caller: Staff<Text>, request: Request, name: Name) -> Response {
-  database.write(request, caller, (current, tx) => {
+fn remove_circuit(staff: HouseWriter, request: Request, name: Name) -> Response {
+  database.write(request, staff.caller, (current, tx) => {
     access.require_house(tx)
     if not current.circuits.has(name) { fail error.not_found() }
     var draft = copy current.circuits

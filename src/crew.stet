@@ -5,7 +5,7 @@ import json { Json }
 import server/auth
 import server/http { Request, Response, Staff }
 import server/verbs { Verbs }
-import ./access { CrewRole }
+import ./access { CrewRole, HouseWriter }
 import ./sheet { Name }
 import ./state { CrewMember, database }
 
@@ -30,9 +30,9 @@ fn list(_: Staff<Text>, request: Request) -> CrewView {
   })
 }
 
-fn add(caller: Staff<Text>, request: Request, new: NewMember) -> Response {
+fn add(staff: HouseWriter, request: Request, new: NewMember) -> Response {
   token = auth.new_token()
-  response = database.write(request, caller, (state, tx) => {
+  response = database.write(request, staff.caller, (state, tx) => {
     access.require_house(tx)
     if state.crew.has(new.name) {
       fail error.conflict("that name is in use", code: "name_taken")
@@ -46,9 +46,9 @@ fn add(caller: Staff<Text>, request: Request, new: NewMember) -> Response {
   response.with_token("token", token)
 }
 
-fn replace_token(caller: Staff<Text>, request: Request, name: Name) -> Response {
+fn replace_token(staff: HouseWriter, request: Request, name: Name) -> Response {
   token = auth.new_token()
-  response = database.write(request, caller, (state, tx) => {
+  response = database.write(request, staff.caller, (state, tx) => {
     access.require_house(tx)
     var member = error.found(state.crew.get(name))
     member.token_hash = codec.hex(token.hash)
@@ -60,8 +60,8 @@ fn replace_token(caller: Staff<Text>, request: Request, name: Name) -> Response 
 }
 
 // The member's row stays, so that their name, and with it their fixtures, can't pass to a stranger.
-fn revoke_token(caller: Staff<Text>, request: Request, name: Name) -> Response {
-  database.write(request, caller, (state, tx) => {
+fn revoke_token(staff: HouseWriter, request: Request, name: Name) -> Response {
+  database.write(request, staff.caller, (state, tx) => {
     access.require_house(tx)
     tx.allow_when_full()
     if not state.crew.update(name, member => { member.token_hash = none }) {

@@ -46,11 +46,15 @@ data Truss { universes: List<Bool>, wires: List<Wire>, moves: List<Label>, arriv
 
 type Trusses = List<Truss> where it.size <= 3
 
+// What someone adds to a write, in the hope of holding it back.
+type Hedge = query | if_match | if_none_match | if_unmodified_since
+
 type Step =
   | repatch(Person, Items)
   | place(Person, Items, Trusses)
   | one_by_one(Person, Item)
   | rename(Person, Label, to: Label)
+  | hedge(Person, Label, Hedge)
   | limit(Wire, Small)
   | unwire(Wire)
   | replace_token(Member)
@@ -541,6 +545,17 @@ fn Model.rename(edit self, client: TestClient, person: Person, name: Str, to: St
   if faults.is_empty() { expect json.decode_strict<Light>(reply.body) == @light(to) }
 }
 
+// This is refused, whatever the removal would have got without the hedge.
+fn Model.hedge(self, client: TestClient, person: Person, name: Str, hedge: Hedge) {
+  reply = if hedge is :query {
+    client.delete("/fixtures/{name}?dry_run=1")
+  } else {
+    client.with_header(hedge.name.replace("_", "-"), "*").delete("/fixtures/{name}")
+  }
+
+  expect reply.status() == (@barred(person) else 400)
+}
+
 fn Model.set_limit(edit self, circuit: Str, watts: Int) {
   var next = copy self
   next.limits[circuit] = watts
@@ -640,6 +655,7 @@ fn compare_with_model(steps: [Step]) {
           model.patch_one(tokens.of(person), person, wish)
         }
         :rename(person, label, to) => model.rename(tokens.of(person), person, label.name, to.name)
+        :hedge(person, label, hedge) => model.hedge(tokens.of(person), person, label.name, hedge)
         :limit(wire, level) => model.set_limit(wire.name, 500 * level)
         :unwire(wire) => model.remove_circuit(wire.name)
         :replace_token(member) => model.replace_token(edit tokens, member)

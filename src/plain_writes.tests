@@ -1,7 +1,7 @@
 // A write that has a query or a condition is refused, and changes nothing.
-import server/scenarios { Reply, TestClient, anonymous, served_routes, stored_rows }
+import server/scenarios { Reply, TestClient, anonymous, served_routes, stored_rows, write_bytes }
 import ./tour { with_sheet }
-import ./venue { house, join, set_limit, sheet_text, spot }
+import ./venue { house, house_token, join, set_limit, sheet_text, spot }
 
 with scenarios
 
@@ -91,14 +91,14 @@ fn for_house(route: Str, name: Str = "", body: Str = "") -> Write {
   Write { route, name, body, is_for_house: true }
 }
 
-type Extra = query(Text) | header(Text, lines: List<Text>)
+type Extra = query(Text) | header(Text, value: Text)
 
 fn Write.send(self, take client: TestClient, extra: Extra? = none) -> Reply {
   [method, pattern] = @route.words().list() else panic("a route is a method and a path")
   var sender = client, target = pattern.replace(":name", @name)
   match extra {
     some(:query(text)) => target += "?{text}"
-    some(:header(name, lines)) => for line in lines { sender.headers.push((name, line)) }
+    some(:header(name, value)) => sender = sender.with_header(name, value)
     none => {}
   }
 
@@ -108,9 +108,11 @@ fn Write.send(self, take client: TestClient, extra: Extra? = none) -> Reply {
 test "every route that writes refuses any query or condition, and saves nothing, not even a key" {
   set_time_limit(120s)
   queries = ["x=1", "x", "x=", "=", "&", "?", "%20", "a=1&a=2"].map(text => Extra.query(text))
-  values: List<List<Text>> = [["*"], [""], [`"a"`, `W/"b"`], ["Fri, 01 Jan 2100 00:00:00 GMT"]]
+
+  // The space arrives as an empty value. The test client would leave out a header of "".
+  values = ["*", " ", `"a", W/"b"`, "Fri, 01 Jan 2100 00:00:00 GMT"]
   conditions = ["If-Match", "if-none-match", "IF-UNMODIFIED-SINCE"].flat_map(name => {
-    values.map(lines => Extra.header(name, lines))
+    values.map(value => Extra.header(name, value))
   })
 
   extra = each(queries + conditions)
@@ -144,4 +146,17 @@ fn expect_refused(reply: Reply, extra: Extra) {
   message = reply.text_at("message")
   expect message.contains("query") == (extra is :query(_))
   expect message.contains("header") == (extra is :header(_, _))
+}
+
+// The test client can't send these.
+test "a condition is refused even if it's empty, isn't UTF-8, or is sent twice" {
+  name = each("If-Match", "If-None-Match", "If-Unmodified-Since")
+  value: List<u8> = each([], [0xff], concat(["a\r\n", name, ":b"]))
+  with_sheet((_, _) => {
+    head = "DELETE /fixtures/spot HTTP/1.1\r\nhost: 127.0.0.1\r\n"
+      + "authorization: Bearer {house_token}\r\n{name}:"
+    reply = write_bytes("raw", concat([head, value, "\r\n\r\n"]), 1s).bytes()
+    expect reply.starts_with("HTTP/1.1 400") and reply.contains("a write can't have an If-Match")
+    expect house().get("/fixtures/spot").status() == 200
+  })
 }

@@ -3,7 +3,7 @@ import json
 import server/scenarios { Reply, TestClient, as_user }
 import ./main
 
-const house_token = "a-token-for-the-house-staff"
+pub const house_token = "a-token-for-the-house-staff"
 
 pub fn with_server(scene: fn()) {
   scenarios.run(main.main, settings: ["HOUSE_TOKENS=hal:{house_token}"], scene)
