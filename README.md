@@ -131,6 +131,8 @@ for who is calling, and people's word for their lights' channels and watts.
 - Nobody can change a crew member's role, or free their name for someone else. A new member's name
   follows the rules for names. That those keep out a name like `house:hal` is only tested.
 - Each route but `GET /healthz` asks for a token.
+- No route starts a change, or a preview of one, until the check for a query or a condition has
+  passed. That the check finds each of them is only tested.
 
 **Proved of the code that adds, changes, removes, places and renames fixtures.** That's `plan.apply`,
 which the preview uses too, and `renaming.apply`. One gap applies to all of this list: it's only

@@ -19,8 +19,10 @@ pub table CrewRole | rank: Int {
   visitor          | visitor_rank
 }
 
+pub data Sent { request: Request }
+
 // A route that writes takes one of these two callers. The library checks the token and the role,
-// then calls `enter`, and only then reads the path and the body.
+// then calls `admit`, and only then reads the path and the body.
 
 // A visitor, or one of the house staff.
 pub check Patcher { pub caller: SignedIn<Text> }
@@ -28,8 +30,8 @@ pub check Patcher { pub caller: SignedIn<Text> }
 pub Patcher is verbs.Caller<Text> {
   checks = ["no query or condition"]
   role = visitor_rank
-  fn enter(_by: SignedIn<Text>, request: Request) { plain_writes.require_plain(request) }
-  fn admit(take by: SignedIn<Text>, _given: (), edit _tx: verbs.NoDatabase) -> Patcher {
+  fn admit(take by: SignedIn<Text>, given: Sent, edit _tx: verbs.NoDatabase) -> Patcher {
+    plain_writes.require_plain(given.request)
     Patcher { caller: by }
   }
 }
@@ -38,8 +40,8 @@ pub check HouseWriter { pub caller: Staff<Text> }
 
 pub HouseWriter is verbs.Caller<Text> {
   checks = ["no query or condition"]
-  fn enter(_by: Staff<Text>, request: Request) { plain_writes.require_plain(request) }
-  fn admit(take by: Staff<Text>, _given: (), edit _tx: verbs.NoDatabase) -> HouseWriter {
+  fn admit(take by: Staff<Text>, given: Sent, edit _tx: verbs.NoDatabase) -> HouseWriter {
+    plain_writes.require_plain(given.request)
     HouseWriter { caller: by }
   }
 }

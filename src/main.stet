@@ -13,6 +13,7 @@ import ./access
 import ./circuits
 import ./crew
 import ./fixtures
+import ./plain_writes
 import ./preview
 import ./repatch
 import ./state { database }
@@ -24,6 +25,15 @@ const store_options = saved_state.Options { max_idempotency_keys_per_caller: 20_
 // This is the other half of that bound, since a reply can list a full sheet of placed lights. It
 // has room for the longest reply about one fixture.
 const max_kept_response = 1024
+
+// No route saves anything until its request has been checked for a query and a condition.
+claim before saved_state.Database.write(_, _, _, _) inside http.run_route {
+  plain_writes.require_plain returned _
+}
+
+claim before saved_state.Database.change(_, _, _) inside http.run_route {
+  plain_writes.require_plain returned _
+}
 
 fn add_routes(edit router: http.Router<Text>) {
   // Only the health check can be called without a token.
