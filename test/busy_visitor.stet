@@ -1,78 +1,10 @@
 // One visitor stores all that they can on a built server that has little memory. Everyone else
 // still has to be able to save, since nothing that house staff can do would free it.
 import exec
-import json { Json }
-import settings
+import json
 import tasks
 import web
-
-const house_token: Literal = "a-token-for-the-house-staff"
-
-data Repatch is Json { add: List<Fixture> = [], place: List<Group> = [] }
-data Group is Json { universes: List<Int>, circuits: List<Text>, move: List<Text> }
-
-data Fixture is Json {
-  name: Text,
-  model: Text,
-  channels: Int = 1,
-  watts: Int = 0,
-  universe: Int,
-  address: Int,
-  circuit: Text,
-}
-
-fn long_name(number: Int) -> Text { number.zero_pad(64) }
-
-fn fixture(number: Int, model: Str) -> Fixture {
-  Fixture {
-    name: long_name(number),
-    model,
-    universe: number / 512,
-    address: number % 512 + 1,
-    circuit: long_name(0),
-  }
-}
-
-fn start(data: Setting) -> exec.Child {
-  program = settings.program("PROGRAM") else panic("PROGRAM isn't set")
-  options = exec.Start {
-    output: :pipe,
-    error: :discard,
-    settings: [
-      exec.EnvVar { name: "HOUSE_TOKENS", value: "hal:{house_token}" },
-      exec.EnvVar { name: "DATA", value: data },
-      exec.EnvVar { name: "STET_MEMORY", value: "128M" },
-    ],
-    overrides: exec.any_environment(),
-  }
-
-  :started(server) = exec.start(program, options) else panic("the server didn't start")
-  if Exec.stream(server, :output)?.next() is none { panic("the server didn't start") }
-  server
-}
-
-fn client(token: Str) -> web.Client {
-  url = settings.url("URL") else panic("URL isn't set")
-  web.Client { site: web.site(url), auth: web.bearer_from_secret(token, url) }
-}
-
-fn join(house: web.Client, name: Str) -> web.Client {
-  asked = json.object().put("name", name).put("role", "visitor").finish()
-  added = house.post("/crew", :bytes("application/json", asked.bytes))
-  client(json.parse(added.body).at("token").text())
-}
-
-// Returns the response's status.
-fn send(api: web.Client, method: Str, path: Url, body: Str, key: Str? = none) -> Int {
-  headers: List<(Str, Str)> = if key is some(text) { [("idempotency-key", text)] } else { [] }
-  request = web.Request { method, headers, body: :bytes("application/json", body.bytes) }
-  :response(response) = api.send(path, request) else panic("{method} got no response")
-  response.status
-}
-
-fn check(what: Str, status: Int, expected: Int) {
-  if status != expected { panic("{what} got {status}, and not {expected}") }
-}
+import ./built { Group, Repatch, check, client, fixture, house_token, join, long_name, send, start }
 
 // This changes nothing, but its reply is kept in case it's sent again.
 fn touch(api: web.Client, key: Str?) -> Int {
@@ -112,7 +44,7 @@ fn add_one(api: web.Client, number: Int, key: Str? = none) -> Int {
 }
 
 fn flood_with_changes() {
-  var server = start("changes")
+  var server = start("changes", "128M")
   house = client(house_token)
   check("a circuit", send(house, "PUT", "/circuits/{long_name(0)}", `{"limit_watts":0}`), 201)
   (ann, bo) = (join(house, long_name(0)), join(house, "bo"))
@@ -131,7 +63,7 @@ fn flood_with_changes() {
 
   fill_sheet(ann, 1)
   _ = exec.stop(server, :kill, 0s)
-  server = start("changes")
+  server = start("changes", "128M")
   check("Bo's fixture after a restart", add_one(bo, 9_999, "k"), 201)
   if exec.stop(server, :term, 10s) is not :exited(0) { panic("the server didn't stop cleanly") }
 }
@@ -150,7 +82,7 @@ fn keep_longest_replies(api: web.Client, task: Int) -> Int {
 
 // A tour's 48 lights make a reply of 10 KB, so 20,000 of those would take 200 MB.
 fn flood_with_placings() {
-  server = start("placings")
+  server = start("placings", "128M")
   house = client(house_token)
   check("a circuit", send(house, "PUT", "/circuits/{long_name(0)}", `{"limit_watts":0}`), 201)
   (ann, bo) = (join(house, "ann"), join(house, "bo"))

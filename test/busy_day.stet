@@ -1,0 +1,43 @@
+// Nine visitors use all of a day's keys, on a built server with the memory that README.md advises
+// for eleven writers. Someone who has used none can then still preview and save.
+import exec
+import json
+import tasks
+import web
+import ./built { Fixture, Group, Repatch, check, client, house_token, join, send, start }
+
+const advised_memory: Setting = "330M"
+
+fn use_a_days_keys(visitor: web.Client, universe: Int) {
+  add = List.filled_by(12, at => {
+    name = "v{universe}-spot-{(at + 1).zero_pad(2)}"
+    Fixture { name, model: "Spot", universe, address: at + 1, circuit: "a" }
+  })
+
+  check("twelve lights", send(visitor, "POST", "/repatch", json.encode(Repatch { add })), 200)
+  group = Group { universes: [universe], circuits: ["a"], move: add.map(light => light.name) }
+  body = json.encode(Repatch { place: [group] })
+  _ = tasks.map_index(8, task => {
+    for key in task..20_000 by 8 {
+      check("v{universe}'s k{key}", send(visitor, "POST", "/repatch", body, "k{key}"), 200)
+    }
+  })
+}
+
+fn main() {
+  server = start("data", advised_memory)
+  house = client(house_token)
+  check("a circuit", send(house, "PUT", "/circuits/a", `{"limit_watts":2000}`), 201)
+  bo = join(house, "bo")
+  for number in 1..=9 { use_a_days_keys(join(house, "v{number}"), number) }
+
+  light = Fixture { name: "bo-spot", model: "Spot", universe: 99, address: 1, circuit: "a" }
+  body = json.encode(Repatch { add: [light] })
+  for _ in 0..20 {
+    check("Bo's preview", send(bo, "POST", "/repatch/preview", body), 200)
+    check("Bo's repatch", send(bo, "POST", "/repatch", body), 200)
+    check("Hal's removal", send(house, "DELETE", "/fixtures/bo-spot", ""), 204)
+  }
+
+  if exec.stop(server, :term, 10s) is not :exited(0) { panic("the server didn't stop cleanly") }
+}
