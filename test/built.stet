@@ -2,11 +2,17 @@
 import exec
 import json { Json }
 import settings
+import system
 import web
 
 pub const house_token: Literal = "a-token-for-the-house-staff"
 
-pub data Repatch is Json { add: List<Fixture> = [], place: List<Group> = [] }
+pub data Repatch is Json {
+  add: List<Fixture> = [],
+  remove: List<Text> = [],
+  place: List<Group> = [],
+}
+
 pub data Group is Json { universes: List<Int>, circuits: List<Text>, move: List<Text> }
 
 pub data Fixture is Json {
@@ -31,7 +37,23 @@ pub fn fixture(number: Int, model: Str) -> Fixture {
   }
 }
 
-pub fn start(data: Setting, memory: Setting) -> exec.Child {
+const readme: [u8] = embed "../README.md"
+
+// The number that README.md has just before these words, so that it's the advice that is tested.
+fn readme_number(words: Str) -> Int? {
+  (before, after) = readme.cut_bytes(words)
+  if after is none { none } else { before.words().last()?.to_int() }
+}
+
+pub fn mb_per_writer() -> Int {
+  readme_number("MB of\nmemory for each person") else panic("README.md gives no advice")
+}
+
+pub fn advised_mb(writers: Int) -> Int {
+  (readme_number("MB for the sheet") else 0) + writers * mb_per_writer()
+}
+
+pub fn start(data: Setting, memory_mb: Int) -> exec.Child {
   program = settings.program("PROGRAM") else panic("PROGRAM isn't set")
   options = exec.Start {
     output: :pipe,
@@ -39,7 +61,7 @@ pub fn start(data: Setting, memory: Setting) -> exec.Child {
     settings: [
       exec.EnvVar { name: "HOUSE_TOKENS", value: "hal:{house_token}" },
       exec.EnvVar { name: "DATA", value: data },
-      exec.EnvVar { name: "STET_MEMORY", value: memory },
+      exec.EnvVar { name: "STET_MEMORY", value: system.any_setting("{memory_mb}M") },
     ],
     overrides: exec.any_environment(),
   }
@@ -47,6 +69,10 @@ pub fn start(data: Setting, memory: Setting) -> exec.Child {
   :started(server) = exec.start(program, options) else panic("the server didn't start")
   if Exec.stream(server, :output)?.next() is none { panic("the server didn't start") }
   server
+}
+
+pub fn stop(take server: exec.Child) {
+  if exec.stop(server, :term, 10s) is not :exited(0) { panic("the server didn't stop cleanly") }
 }
 
 pub fn client(token: Str) -> web.Client {

@@ -1,12 +1,11 @@
 // Nine visitors use all of a day's keys, on a built server with the memory that README.md advises
 // for eleven writers. Someone who has used none can then still preview and save.
-import exec
 import json
 import tasks
 import web
-import ./built { Fixture, Group, Repatch, check, client, house_token, join, send, start }
-
-const advised_memory: Setting = "330M"
+import ./built {
+  Fixture, Group, Repatch, advised_mb, check, client, house_token, join, send, start, stop,
+}
 
 fn use_a_days_keys(visitor: web.Client, universe: Int) {
   add = List.filled_by(12, at => {
@@ -25,7 +24,7 @@ fn use_a_days_keys(visitor: web.Client, universe: Int) {
 }
 
 fn main() {
-  server = start("data", advised_memory)
+  server = start("data", advised_mb(11))
   house = client(house_token)
   check("a circuit", send(house, "PUT", "/circuits/a", `{"limit_watts":2000}`), 201)
   bo = join(house, "bo")
@@ -39,5 +38,5 @@ fn main() {
     check("Hal's removal", send(house, "DELETE", "/fixtures/bo-spot", ""), 204)
   }
 
-  if exec.stop(server, :term, 10s) is not :exited(0) { panic("the server didn't stop cleanly") }
+  stop(server)
 }

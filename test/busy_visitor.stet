@@ -4,7 +4,9 @@ import exec
 import json
 import tasks
 import web
-import ./built { Group, Repatch, check, client, fixture, house_token, join, long_name, send, start }
+import ./built {
+  Group, Repatch, check, client, fixture, house_token, join, long_name, send, start, stop,
+}
 
 // This changes nothing, but its reply is kept in case it's sent again.
 fn touch(api: web.Client, key: Str?) -> Int {
@@ -44,7 +46,7 @@ fn add_one(api: web.Client, number: Int, key: Str? = none) -> Int {
 }
 
 fn flood_with_changes() {
-  var server = start("changes", "128M")
+  var server = start("changes", 128)
   house = client(house_token)
   check("a circuit", send(house, "PUT", "/circuits/{long_name(0)}", `{"limit_watts":0}`), 201)
   (ann, bo) = (join(house, long_name(0)), join(house, "bo"))
@@ -63,9 +65,9 @@ fn flood_with_changes() {
 
   fill_sheet(ann, 1)
   _ = exec.stop(server, :kill, 0s)
-  server = start("changes", "128M")
+  server = start("changes", 128)
   check("Bo's fixture after a restart", add_one(bo, 9_999, "k"), 201)
-  if exec.stop(server, :term, 10s) is not :exited(0) { panic("the server didn't stop cleanly") }
+  stop(server)
 }
 
 // Places 48 lights under each new key, but one fewer from then on whenever the reply isn't kept.
@@ -82,7 +84,7 @@ fn keep_longest_replies(api: web.Client, task: Int) -> Int {
 
 // A tour's 48 lights make a reply of 10 KB, so 20,000 of those would take 200 MB.
 fn flood_with_placings() {
-  server = start("placings", "128M")
+  server = start("placings", 128)
   house = client(house_token)
   check("a circuit", send(house, "PUT", "/circuits/{long_name(0)}", `{"limit_watts":0}`), 201)
   (ann, bo) = (join(house, "ann"), join(house, "bo"))
@@ -92,7 +94,7 @@ fn flood_with_placings() {
   fill_sheet(ann, 48)
   check("Bo's fixture after the placings", add_one(bo, 9_998, "k"), 201)
   if accepted != 20_000 { panic("{accepted} keys were accepted") }
-  if exec.stop(server, :term, 10s) is not :exited(0) { panic("the server didn't stop cleanly") }
+  stop(server)
 }
 
 fn main() {
