@@ -19,8 +19,10 @@ None.
     an overlap, a spill or an overload, even when two people place at once.
 11. Placing is all or nothing, and alters no fixture that the request doesn't name.
 12. A preview changes nothing, and says just what saving would do, quotas included. It needn't
-    foresee a full or failing disk, or a 429 for too many keys.
-13. One visitor's kept replies never stop others from saving.
+    foresee a full or failing disk, a 429 for too many keys, or running short of memory with less
+    than README.md advises.
+13. One visitor's kept replies never stop others from saving. With the memory that README.md
+    advises, people's retry keys never stop anyone from saving.
 14. A rename never loses or doubles a light. At every moment it's on the sheet under exactly one name.
 15. A rename never moves a light, or changes a circuit's load.
 16. A write that has a query, or an `If-Match`, `If-None-Match` or `If-Unmodified-Since` header,

@@ -8,12 +8,22 @@ the sheet that it leaves has no shared address, nothing past address 512 and no 
 
     stet build
     export HOUSE=$(head -c 24 /dev/urandom | base64)
-    HOUSE_TOKENS=hal:$HOUSE tmp/main &
+    HOUSE_TOKENS=hal:$HOUSE STET_MEMORY=960M tmp/main &
 
 `HOUSE_TOKENS` has a `name:token` pair for each of the house staff, with commas between. It listens
 on `HOST` and `PORT` (127.0.0.1:8080), and saves in the folder `DATA` (data). To serve other
-machines, put it behind a proxy that does TLS, and list its names in `HOSTS`. Allow 30 MB of
-memory for each person who may write, since that's what their retry keys can take in a day.
+machines, put it behind a proxy that does TLS, and list its names in `HOSTS`.
+
+`STET_MEMORY` sets the most memory that it may use, which the machine has to have free. If it isn't
+set, that's the container's limit, or the whole machine's memory. Allow 256 MB for the sheet and its
+requests, plus 64 MB for each person who may write. So eleven need `STET_MEMORY=960M`. Count house
+staff, visitors, and anyone whose token was revoked in the last day. One person's retry keys can take
+32 MB, and the store needs room to spare.
+
+With too little, saves start to get 507 `memory` once about 70% of it is in use, even for someone
+who has used no key, and even if a preview has just said 200. Large requests and reads may get 500,
+503 or 507 too. Nothing that was saved is lost. Restart it with more, or wait up to a day for keys to
+expire. Revoking a token doesn't free them, and nor does a restart.
 
 House staff enter a circuit, lock a fixture and give a visitor a token:
 
@@ -47,7 +57,7 @@ The last one gets 409:
 | `POST /fixtures/:name/rename` | visitors, house | Takes `{"to": "new-name"}`, changes only the name, and shows the fixture. The old name is free at once, and renaming it to its own name changes nothing |
 | `DELETE /fixtures/:name` | visitors, house | Removes one |
 | `POST /repatch` | visitors, house | Takes the lists `add`, `change`, `remove` (names) and `place`, and does all of it or nothing |
-| `POST /repatch/preview` | visitors, house | Gives the reply that `POST /repatch` would, and saves and reserves nothing |
+| `POST /repatch/preview` | visitors, house | Gives the reply that `POST /repatch` would, and saves and reserves nothing. It needn't foresee a full or failing disk, running short of memory, or a 429 for too many keys |
 | `PUT /circuits/:name` | house | Adds a circuit, or sets its `limit_watts` |
 | `DELETE /circuits/:name` | house | Removes a circuit that nothing is on |
 | `GET /crew`, `POST /crew` | house | Lists the crew, or adds a `visitor` or a `stagehand` and shows their token once |
@@ -95,7 +105,8 @@ wish. Ann sees where three lights would go, and then saves them:
     call $ANN POST /repatch/preview "$TRUSS"
     call $ANN POST /repatch "$TRUSS"
 
-Both get this, unless someone changes the sheet in between:
+Both get this, unless someone changes the sheet in between, the disk is full or failing, or memory
+runs short:
 
     {"added":2,"changed":1,"removed":0,"placed":[
       {"name":"left","universe":1,"address":115,"last_address":128,"circuit":"a1"},
@@ -185,7 +196,8 @@ That the routes add nothing to those answers is only tested. A fixture does show
   leaves out a route.
 - That a retry never saves a change twice.
 - That a preview gets the same status and body as saving, and leaves the sheet as it was. The two
-  run the same function, and the model previews each repatch. A preview can't foresee a full disk.
+  run the same function, and the model previews each repatch. A preview needn't foresee a full disk,
+  or running short of memory with less than is advised.
 - That no route tells someone without a token what's on the sheet, or tells a visitor or a
   stagehand who else is on the crew.
 - People saving at once, and that a reader never sees half of a rename or a repatch. For each route
@@ -195,6 +207,9 @@ That the routes add nothing to those answers is only tested. A fixture does show
   one of them about 10 ms. Placing a full sheet takes about 0.2 s.
 - That on a server with 128 MB, others can still save after one visitor has stored all they can,
   in changes or in placings.
+- That with the advised memory, no save or preview is refused when everyone uses a day's keys with
+  the longest kept replies, and the sheet is full. That's tried with three writers, who use most of
+  their keys before the sheet is filled. Nine busy writers of eleven are tried on a small sheet.
 
 **Checked at run time:** the ranges and sizes of the inputs, and the quotas, which can refuse a
 change that has no conflict. NOTES.md lists them. The proved rules on who may change what, and on

@@ -20,6 +20,7 @@ import ./state { database }
 
 // The reply to a write with an idempotency key stays in memory for a day, so this bounds what one
 // caller can take from the rest. It's enough to enter a full sheet, one row at a time.
+// README.md's advice on memory follows from this and the next limit.
 const store_options = saved_state.Options { max_idempotency_keys_per_caller: 20_000 }
 
 // This is the other half of that bound, since a reply can list a full sheet of placed lights. It

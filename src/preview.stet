@@ -11,8 +11,8 @@ pub fn add_routes(edit router: http.Router<Text>) {
   router.with(repatch.options, group => group.write("POST /repatch/preview", preview))
 }
 
-// A dry run meets the same rules and quotas as a real change. Unlike `write`, `change` takes no
-// notice of an idempotency key.
+// A dry run meets the same rules and quotas as a real change, but not the store's tests for room on
+// the disk and in memory. Unlike `write`, `change` takes no notice of an idempotency key.
 fn preview(patcher: Patcher, asked: Repatch) -> Response {
   claim before plan.apply(_, _, planned, groups) {
     asked.is_planned_by(planned) and groups == asked.place

@@ -40,17 +40,16 @@ pub fn fixture(number: Int, model: Str) -> Fixture {
 const readme: [u8] = embed "../README.md"
 
 // The number that README.md has just before these words, so that it's the advice that is tested.
-fn readme_number(words: Str) -> Int? {
+fn readme_number(words: Str) -> Int {
   (before, after) = readme.cut_bytes(words)
-  if after is none { none } else { before.words().last()?.to_int() }
+  if after is none { panic("README.md doesn't say {words}") }
+  before.words().last()?.to_int() else panic("README.md has no number before {words}")
 }
 
-pub fn mb_per_writer() -> Int {
-  readme_number("MB of\nmemory for each person") else panic("README.md gives no advice")
-}
+pub fn mb_per_writer() -> Int { readme_number("MB for each person") }
 
 pub fn advised_mb(writers: Int) -> Int {
-  (readme_number("MB for the sheet") else 0) + writers * mb_per_writer()
+  readme_number("MB for the sheet") + writers * mb_per_writer()
 }
 
 pub fn start(data: Setting, memory_mb: Int) -> exec.Child {
