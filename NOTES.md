@@ -27,6 +27,8 @@ None.
 15. A rename never moves a light, or changes a circuit's load.
 16. A write that has a query, or an `If-Match`, `If-None-Match` or `If-Unmodified-Since` header,
     never changes anything.
+17. However often a write is retried while its key lasts, it's saved at most once. Only a success
+    is kept. A refusal doesn't use up its key, and its retry is judged afresh.
 
 ## Other rules
 - The name of a fixture, a circuit or a crew member is 1 to 64 lower-case letters, digits, hyphens

@@ -66,8 +66,10 @@ The last one gets 409:
 
 Each of these needs a token, and `GET /healthz` doesn't. A visitor may change or rename only their
 own unlocked fixtures, and can't lock one. To retry a write safely, send an `idempotency-key` header.
-A retry is never done again. It gets the first reply, or 409 `already_done` if that was over 1,024
+However often it's retried in the day that its key lasts, it's saved at most once. Only a success is
+kept. Its retry gets the same reply, or 409 `already_done` if that had a token or was over 1,024
 bytes, as it is for more than about a dozen placed lights. `GET /sheet` then shows where they went.
+A refusal doesn't use up its key, so its retry is judged afresh, and may be saved.
 A preview ignores the header, so the real request may use the same key.
 
 **There are no conditional writes.** A request acts on whichever fixture has the name when it
@@ -194,7 +196,7 @@ That the routes add nothing to those answers is only tested. A fixture does show
   `no_address` and `no_power` it gets otherwise, and the order of `placed`. The model places lights too.
 - That a write with a query or a condition gets 400, and changes nothing. The test fails if it
   leaves out a route.
-- That a retry never saves a change twice.
+- That a retry never saves a change twice, and that a refusal's retry is judged afresh.
 - That a preview gets the same status and body as saving, and leaves the sheet as it was. The two
   run the same function, and the model previews each repatch. A preview needn't foresee a full disk,
   or running short of memory with less than is advised.

@@ -1,11 +1,10 @@
 // A write that has a query or a condition is refused, and changes nothing.
 import server/scenarios { Reply, TestClient, anonymous, served_routes, stored_rows, write_bytes }
+import ./each_write { Extra, Write, strike, writes }
 import ./tour { with_sheet }
 import ./venue { house, house_token, join, set_limit, sheet_text, spot }
 
 with scenarios
-
-const strike = `{"remove":["spot"]}`
 
 test "a write with a query is refused, but a bare ? isn't a query" {
   with_sheet((ann, _) => {
@@ -66,43 +65,6 @@ test "a refused query leaves its key free" {
     saved = keyed.post("/repatch", strike)
     expect saved.status() == 200 and saved.int_at("removed") == 1
   })
-}
-
-data Write { route: Text, name: Text = "", body: Text = "", is_for_house: Bool = false }
-
-// A request to each route that writes. Each one works if they're sent in this order.
-fn writes() -> List<Write> {
-  [
-    Write { route: "POST /fixtures", body: spot("new", 101, "a", 0) },
-    Write { route: "PATCH /fixtures/:name", name: "new", body: `{"address":201}` },
-    Write { route: "POST /fixtures/:name/rename", name: "new", body: `{"to":"old"}` },
-    Write { route: "DELETE /fixtures/:name", name: "old" },
-    Write { route: "POST /repatch/preview", body: strike },
-    Write { route: "POST /repatch", body: strike },
-    for_house("PUT /circuits/:name", "b", `{"limit_watts":5}`),
-    for_house("DELETE /circuits/:name", "b"),
-    for_house("POST /crew", body: `{"name":"cy","role":"visitor"}`),
-    for_house("POST /crew/:name/token", "cy"),
-    for_house("DELETE /crew/:name/token", "cy"),
-  ]
-}
-
-fn for_house(route: Str, name: Str = "", body: Str = "") -> Write {
-  Write { route, name, body, is_for_house: true }
-}
-
-type Extra = query(Text) | header(Text, value: Text)
-
-fn Write.send(self, take client: TestClient, extra: Extra? = none) -> Reply {
-  [method, pattern] = @route.words().list() else panic("a route is a method and a path")
-  var sender = client, target = pattern.replace(":name", @name)
-  match extra {
-    some(:query(text)) => target += "?{text}"
-    some(:header(name, value)) => sender = sender.with_header(name, value)
-    none => {}
-  }
-
-  sender.call(method, target, @body)
 }
 
 test "every route that writes refuses any query or condition, and saves nothing, not even a key" {

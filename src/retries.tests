@@ -1,0 +1,72 @@
+// Only a success is kept for a retry, and it's never saved again while its key lasts.
+import tasks
+import server/scenarios { power_loss, start, stored_rows, wait }
+import ./each_write { writes }
+import ./tour { places, rename, told, with_sheet }
+import ./venue { house }
+
+with scenarios
+
+test "a refusal's retry is judged afresh, and once it succeeds, that reply is kept" {
+  with_sheet((ann, _) => {
+    keyed = ann.with_header("idempotency-key", "k1")
+    expect told(rename(keyed, "spot", "wash")) == "409: name_taken wash"
+
+    expect rename(ann, "wash", "w2").status() == 200
+    saved = rename(keyed, "spot", "wash")
+    expect (saved.status(), saved.text_at("name"), saved.int_at("address")) == (200, "wash", 31)
+
+    expect rename(ann, "w2", "spot").status() == 200
+    again = rename(keyed, "spot", "wash")
+    expect again.status() == 200 and again.body == saved.body
+    expect places() == "rig 1/11-20 a, wash 1/31-40 a, spot 1/41-50 a"
+  })
+}
+
+test "no kind of refusal uses up its key" {
+  (name, to, status) =
+    each(("spot", "BAD", 400), ("rig", "x", 403), ("ghost", "x", 404), ("spot", "wash", 409))
+  with_sheet((ann, _) => {
+    keyed = ann.with_header("idempotency-key", "k")
+    expect rename(keyed, name, to).status() == status
+    expect keyed.delete("/fixtures/wash").status() == 204
+  })
+}
+
+// The later writes undo the earlier ones, so most of these would change a row if they ran again.
+test "no route saves a retry again, whether it's sent at once, or after a power loss and hours" {
+  with_sheet((_, _) => {
+    for at, write in writes() {
+      keyed = house().with_header("idempotency-key", "k{at}")
+      replies = tasks.map_index(3, _ => write.send(keyed)).sorted_by(reply => reply.status())
+      first = replies[0]
+      expect first.status() is 200 | 201 | 204
+      for reply in replies[1..] {
+        if first.contains(`"token"`) {
+          expect reply.text_at("error") == "already_done"
+        } else {
+          expect reply.status() == first.status() and reply.body == first.body
+        }
+      }
+    }
+
+    power_loss()
+    start([])
+    wait(23h)
+    before = stored_rows()
+    for at, write in writes() {
+      _ = write.send(house().with_header("idempotency-key", "k{at}"))
+      expect stored_rows() == before
+    }
+  })
+}
+
+// README.md's advice on memory only allows for one day's keys.
+test "a key takes no room once its day is over" {
+  with_sheet((ann, _) => {
+    expect rename(ann.with_header("idempotency-key", "k"), "spot", "key").status() == 200
+    expect stored_rows("kit_keys_used").size == 1
+    wait(24h + 10m)
+    expect stored_rows("kit_keys_used").is_empty()
+  })
+}
