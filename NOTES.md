@@ -53,6 +53,8 @@ None.
 - A token is never sent twice, so repeating a request that made one gets 409 `already_done`. If its
   reply was lost, ask for a new token.
 - As a fixture's `owner`, house staff appear as `house:NAME`.
+- Rules 7, 9 and 17 are about one data folder that's left alone. A restore also forgets the crew
+  members and the keys that came after its backup.
 - House staff come only from `HOUSE_TOKENS`, so adding or dropping one takes a restart.
 - A crew member's fixtures stay on the sheet when their token is revoked, and are theirs again if
   they get a new one.

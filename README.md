@@ -8,7 +8,8 @@ the sheet that it leaves has no shared address, nothing past address 512 and no 
 
     stet build
     export HOUSE=$(head -c 24 /dev/urandom | base64)
-    HOUSE_TOKENS=hal:$HOUSE STET_MEMORY=960M tmp/main &
+    export HOUSE_TOKENS=hal:$HOUSE DATA=data STET_MEMORY=960M
+    tmp/main & SERVICE=$!
 
 `HOUSE_TOKENS` has a `name:token` pair for each of the house staff, with commas between. It listens
 on `HOST` and `PORT` (127.0.0.1:8080), and saves in the folder `DATA` (data). To serve other
@@ -129,6 +130,41 @@ Reorder the lists, or give some lights their places by hand.
 A light that lacks an address still takes power, and the other way round, so a refusal names every
 light that's left short. One that gets `name_taken` or `unknown_fixture` takes neither.
 
+## Backing up and restoring
+
+**Never move or replace the data folder while the service runs.** It may not notice, and can
+acknowledge a change that's gone after a restart. Don't copy the folder while it runs, either.
+
+These steps are for the shell that started the service, as above. If something else runs it, use
+that to stop and start it, wait until it has exited, and set `DATA` to its folder, with no final slash.
+
+To back up, stop the service, pack its folder and start it again:
+
+    kill $SERVICE; wait $SERVICE
+    BACKUP=backup-$(date +%F-%H%M%S).tgz
+    (umask 077; tar -czf "$BACKUP" -C "$DATA" .) && sync && echo "saved $BACKUP"
+    tmp/main & SERVICE=$!
+
+If it said `saved`, keep a copy of that file on another machine. It doesn't have `HOUSE_TOKENS`.
+
+To restore, set `BACKUP` to the file's name, and run this. It keeps the folder that it replaces, under
+a name that ends in `.old`. If the backup is damaged, it leaves the data alone and the service stopped.
+
+    kill $SERVICE; wait $SERVICE
+    NEW=$(mktemp -d "$DATA.XXXXXX") && tar -xzf "$BACKUP" -C "$NEW" &&
+      mkdir -p "$DATA" && mv "$DATA" "$NEW.old" && mv "$NEW" "$DATA" && sync &&
+      { tmp/main & SERVICE=$!; }
+
+**Revoke tokens again after a restore,** before you let others reach the service. All that was saved
+since the backup is undone, so a token that was revoked or replaced since then works again. Data that
+has lost its end after a kill can do the same. Check the crew list, and revoke or replace each one:
+
+    call $HOUSE GET /crew
+    call $HOUSE DELETE /crew/ann/token
+
+**`GET /healthz` doesn't show whether saving works.** It says 200 even while every write gets 503 or
+507, so watch for those too.
+
 ## What's proved, and what's only tested
 
 The proofs take the store's word for its tables and for saving changes one at a time, sign-in's word
@@ -212,6 +248,7 @@ That the routes add nothing to those answers is only tested. A fixture does show
 - That with the advised memory, no save or preview is refused when everyone uses a day's keys with
   the longest kept replies, and the sheet is full. That's tried with three writers, who use most of
   their keys before the sheet is filled. Nine busy writers of eleven are tried on a small sheet.
+- The steps to back up and restore, which a script runs as they're written here.
 
 **Checked at run time:** the ranges and sizes of the inputs, and the quotas, which can refuse a
 change that has no conflict. NOTES.md lists them. The proved rules on who may change what, and on
