@@ -157,7 +157,7 @@ a name that ends in `.old`. If the backup is damaged, it leaves the data alone a
 
 **Revoke tokens again after a restore,** before you let others reach the service. All that was saved
 since the backup is undone, so a token that was revoked or replaced since then works again. Data that
-has lost its end after a kill can do the same. Check the crew list, and revoke or replace each one:
+has lost its end after a kill can do the same. Check the crew list, and revoke or replace those tokens:
 
     call $HOUSE GET /crew
     call $HOUSE DELETE /crew/ann/token
@@ -180,8 +180,8 @@ for who is calling, and people's word for their lights' channels and watts.
 - Nobody can change a crew member's role, or free their name for someone else. A new member's name
   follows the rules for names. That those keep out a name like `house:hal` is only tested.
 - Each route but `GET /healthz` asks for a token.
-- No route starts a change, or a preview of one, until the check for a query or a condition has
-  passed. That the check finds each of them is only tested.
+- No route starts a change or a preview, by the store's `write` or `change`, until the check for a
+  query or a condition has passed. That the check finds each of them is only tested.
 
 **Proved of the code that adds, changes, removes, places and renames fixtures.** That's `plan.apply`,
 which the preview uses too, and `renaming.apply`. One gap applies to all of this list: it's only
