@@ -4,30 +4,33 @@
 None.
 
 ## What must always hold
-1. No two fixtures ever share an address, even when two people save at once.
+These hold even when several people save at once, and whether a person or the service chose a
+fixture's place. Rules 7, 9 and 15 are about one data folder that's left alone, since a restore
+forgets the changes, the crew members and the keys that came after its backup.
+
+1. No two fixtures ever share an address.
 2. No fixture runs past address 512 of its universe.
 3. Every fixture is on a circuit that exists, and no circuit carries more watts than its limit.
-4. A repatch happens completely, or changes nothing and names the conflicts. Only the sheet that it
-   would leave behind counts, so a swap works.
+4. A repatch, with any placing in it, happens completely, or changes nothing and names the
+   conflicts. It alters no fixture that it doesn't name. Only the sheet that it would leave behind
+   counts, so a swap works.
 5. A visitor can never alter the locked rig, or anyone else's equipment.
 6. Only house staff set limits, lock fixtures, hand out tokens and see the crew list. A stagehand
    changes nothing, and someone without a token sees nothing.
 7. A change that was acknowledged is never lost.
 8. A fixture's `owner` is whoever added it, and never changes, even when house staff rename it.
 9. A crew member's role is fixed, and their name is never given to anyone else.
-10. A placed light is in one of its group's universes and on one of its circuits, and never causes
-    an overlap, a spill or an overload, even when two people place at once.
-11. Placing is all or nothing, and alters no fixture that the request doesn't name.
-12. A preview changes nothing, and says just what saving would do, quotas included. It needn't
+10. A placed light is in one of its group's universes and on one of its circuits.
+11. A preview changes nothing, and says just what saving would do, quotas included. It needn't
     foresee a full or failing disk, a 429 for too many keys, or running short of memory with less
     than README.md advises.
-13. One visitor's kept replies never stop others from saving. With the memory that README.md
+12. One visitor's kept replies never stop others from saving. With the memory that README.md
     advises, people's retry keys never stop anyone from saving.
-14. A rename never loses or doubles a light. At every moment it's on the sheet under exactly one name.
-15. A rename never moves a light, or changes a circuit's load.
-16. A write that has a query, or an `If-Match`, `If-None-Match` or `If-Unmodified-Since` header,
+13. A rename never loses, doubles or moves a light, or changes a circuit's load. At every moment the
+    light is on the sheet under exactly one name.
+14. A write that has a query, or an `If-Match`, `If-None-Match` or `If-Unmodified-Since` header,
     never changes anything.
-17. However often a write is retried while its key lasts, it's saved at most once. Only a success
+15. However often a write is retried while its key lasts, it's saved at most once. Only a success
     is kept. A refusal doesn't use up its key, and its retry is judged afresh.
 
 ## Other rules
@@ -53,13 +56,9 @@ None.
 - A token is never sent twice, so repeating a request that made one gets 409 `already_done`. If its
   reply was lost, ask for a new token.
 - As a fixture's `owner`, house staff appear as `house:NAME`.
-- Rules 7, 9 and 17 are about one data folder that's left alone. A restore also forgets the crew
-  members and the keys that came after its backup.
 - House staff come only from `HOUSE_TOKENS`, so adding or dropping one takes a restart.
 - A crew member's fixtures stay on the sheet when their token is revoked, and are theirs again if
   they get a new one.
-- A refusal names every fixture at each address that it would share. Where three or more share the
-  same one, it may not list every pair of them.
 - A step that a visitor may not take gets one reason, the first of `locked`, `not_yours` and
   `may_not_lock`. The sheet is still judged as if it were taken, so a refusal may have both kinds.
 - Renaming a fixture to its own name still takes the right to change it. A rename with a bad body
@@ -67,7 +66,6 @@ None.
 - A token can be revoked while the disk is full, as long as the store's small reserve lasts. If the
   disk takes no writes at all, revoking gets 507 or 503, and has to be sent again once it does. The
   token still works until then.
-- A repatch that lists a fixture twice is refused with just those conflicts, and isn't judged further.
 - If two people change the same field of a fixture, and each change is safe, the later one stands.
 - A group may have no lights, and its circuits still have to exist. It may list a universe or a
   circuit twice, which changes nothing.
