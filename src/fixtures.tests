@@ -1,5 +1,6 @@
-import server/scenarios { Reply, anonymous }
-import ./venue { house, join, sheet_text, spot, with_circuits }
+import server/scenarios { Reply, anonymous, as_user, start }
+import ./tour { with_sheet }
+import ./venue { house, house_token, join, sheet_text, spot, with_circuits }
 
 with scenarios
 
@@ -127,5 +128,36 @@ test "a visitor can't touch anyone else's fixture, even if they share a name wit
     expect is_forbidden(hal.patch("/fixtures/a", `{"address":50}`), "not_yours")
     expect is_forbidden(hal.delete("/fixtures/a"), "not_yours")
     expect house().delete("/fixtures/a").status() == 204
+  })
+}
+
+test "any of the house staff may move, rename and remove a locked fixture that another one added" {
+  with_sheet((_, _) => {
+    start(["HOUSE_TOKENS=hal:{house_token},ida:[REDACTED]"])
+    ida = as_user("ida").with_header("authorization", "Bearer [REDACTED]")
+    moved = ida.patch("/fixtures/rig", `{"address":1}`)
+    renamed = tour.rename(ida, "rig", "foh")
+    for reply in [moved, renamed] {
+      expect reply.status() == 200 and reply.int_at("address") == 1
+      expect reply.text_at("owner") == "house:hal" and reply.json_at("locked") == "true"
+    }
+
+    expect ida.delete("/fixtures/foh").status() == 204
+    expect house().get("/sheet").int_at("circuits.0.load_watts") == 1000
+  })
+}
+
+test "a change that's forbidden and unsafe too gets one reason why not, and the sheet's faults" {
+  with_sheet((_, bo) => {
+    before = sheet_text()
+    refused = bo.patch("/fixtures/spot", `{"address":15,"watts":601,"locked":true}`)
+    expect refused.status() == 403
+    expect refused.json_at("conflicts")
+      == `[{"kind":"not_yours","fixture":"spot"},`
+        + `{"kind":"overlap","fixtures":["rig","spot"],"universe":1,`
+        + `"first_address":15,"last_address":20},`
+        + `{"kind":"overload","circuit":"a","limit_watts":2000,"load_watts":2001,`
+        + `"fixtures":["rig","spot","wash"]}]`
+    expect sheet_text() == before
   })
 }

@@ -4,7 +4,7 @@ import tasks
 import server/access_test { Customer }
 import server/request_search
 import server/scenarios { Reply, TestClient, as_user, power_loss, start, wait }
-import ./tour { group, light, locked, placing, told }
+import ./tour { group, light, locked, placing, told, with_sheet }
 import ./venue { house, join, set_limit, sheet_text, spot, with_circuits }
 
 with scenarios
@@ -235,4 +235,17 @@ test "each route refuses the roles that may not use it" {
 
 test "no sequence of requests breaks a rule or gets a 500" (seed: request_search.Seed) {
   request_search.run(with_circuits, seed, set_up_tour)
+}
+
+test "a method or a path that no route has is refused" {
+  with_sheet((ann, _) => {
+    before = sheet_text()
+    for reply in [ann.put("/fixtures/spot", `{"address":1}`), ann.get("/repatch")] {
+      expect reply.status() == 405 and reply.text_at("error") == "bad_method"
+    }
+
+    unknown = ann.get("/nothing")
+    expect unknown.status() == 404 and unknown.text_at("error") == "no_route"
+    expect sheet_text() == before
+  })
 }

@@ -170,7 +170,8 @@ fn overlapping(faults: [Fault]) -> Set<(Text, Int)> {
 }
 
 // The reply has to list each fault once, in any order, and nothing else. README.md lets it leave
-// out some pairs of overlapping lights, so long as it names each light at each address that it shares.
+// out some pairs of overlapping lights, so long as it names each light at each address that it
+// shares.
 fn expect_refusal(reply: Reply, faults: [Fault]) {
   is_forbidden = faults.any(fault => fault.kind is "locked" | "not_yours" | "may_not_lock")
   expect reply.status() == if is_forbidden { 403 } else { 409 }

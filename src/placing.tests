@@ -1,6 +1,6 @@
 import tasks
 import server/scenarios { anonymous }
-import ./tour { group, light, locked, places, placing, told, with_rig }
+import ./tour { group, light, locked, places, placing, told, with_rig, with_sheet }
 import ./venue { house, join, sheet_text, spot }
 
 with scenarios
@@ -69,6 +69,23 @@ test "a move that's left short isn't blamed for its old place, and other faults 
   with_rig(ann => {
     expect told(ann.post("/repatch", placing([group([1], ["b"], move: ["spot"])], others)))
       == "409: no_address spot, no_power spot, past_end wide"
+  })
+}
+
+test "a circuit that the other lists overload has no power, even for a light of 0 watts" {
+  body = `{"change":[{"name":"spot","watts":601}],"place":[{"universes":[1],"circuits":["a"],`
+    + `"add":[{"name":"haze","model":"Hazer","channels":1,"watts":0}]}]}`
+  with_sheet((ann, _) => {
+    before = sheet_text()
+    for path in ["/repatch/preview", "/repatch"] {
+      refused = ann.post(path, body)
+      expect refused.status() == 409
+      expect refused.json_at("conflicts")
+        == `[{"kind":"no_power","fixture":"haze"},`
+          + `{"kind":"overload","circuit":"a","limit_watts":2000,"load_watts":2001,`
+          + `"fixtures":["rig","spot","wash"]}]`
+      expect sheet_text() == before
+    }
   })
 }
 

@@ -35,6 +35,14 @@ test "a write with a condition is refused" {
   })
 }
 
+test "a write with both a query and a condition is told about the query" {
+  with_sheet((ann, _) => {
+    refused = ann.with_header("If-Match", "*").delete("/fixtures/spot?x=1")
+    expect refused.status() == 400 and refused.text_at("message") == "a write can't have a query"
+    expect ann.get("/fixtures/spot").status() == 200
+  })
+}
+
 test "a query is refused after the caller's token and role, and before the fixture is looked at" {
   with_sheet((ann, _) => {
     expect anonymous().delete("/fixtures/spot?x=1").status() == 401

@@ -1,6 +1,6 @@
 // Only a success is kept for a retry, and it's never saved again while its key lasts.
 import tasks
-import server/scenarios { power_loss, start, stored_rows, wait }
+import server/scenarios { as_user, power_loss, start, stored_rows, wait }
 import ./each_write { writes }
 import ./tour { places, rename, told, with_sheet }
 import ./venue { house }
@@ -68,5 +68,35 @@ test "a key takes no room once its day is over" {
     expect stored_rows("kit_keys_used").size == 1
     wait(24h + 10m)
     expect stored_rows("kit_keys_used").is_empty()
+  })
+}
+
+test "a key that has been used can't be used for a different request" {
+  with_sheet((ann, _) => {
+    keyed = ann.with_header("idempotency-key", "k")
+    expect keyed.patch("/fixtures/spot", `{"address":100}`).status() == 200
+    reuses = [keyed.patch("/fixtures/spot", `{"address":200}`), keyed.delete("/fixtures/wash")]
+    for reply in reuses {
+      expect reply.status() == 409 and reply.text_at("error") == "key_reused"
+    }
+
+    expect places() == "rig 1/11-20 a, wash 1/41-50 a, spot 1/100-109 a"
+  })
+}
+
+test "a key belongs to a person, so a retry with their new token gets the first reply" {
+  move = `{"address":100}`
+  with_sheet((ann, _) => {
+    old_token = ann.with_header("idempotency-key", "k")
+    first = old_token.patch("/fixtures/spot", move)
+    expect first.status() == 200
+    expect house().patch("/fixtures/spot", `{"address":200}`).status() == 200
+    replaced = as_user("ann").with_login(house().post("/crew/ann/token", ""))
+    new_token = replaced.with_header("idempotency-key", "k")
+
+    expect old_token.patch("/fixtures/spot", move).status() == 401
+    again = new_token.patch("/fixtures/spot", move)
+    expect again.status() == 200 and again.body == first.body and again.int_at("address") == 100
+    expect house().get("/fixtures/spot").int_at("address") == 200
   })
 }
