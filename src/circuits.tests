@@ -1,5 +1,6 @@
 import server/scenarios { anonymous, stored_rows }
-import ./venue { house, join, set_limit, spot, with_circuits, with_server }
+import ./bodies { spot }
+import ./venue { house, join, set_limit, with_circuits, with_server }
 
 with scenarios
 

@@ -1,13 +1,13 @@
 // Helpers for the tests that try every route that writes.
 import server/scenarios { Reply, TestClient }
-import ./venue { spot }
+import ./bodies { spot }
 
 pub const strike = `{"remove":["spot"]}`
 
 pub data Write { route: Text, name: Text = "", body: Text = "", is_for_house: Bool = false }
 
 // A request to each route that writes. Each one works if they're sent in this order, in
-// `tour.with_sheet`.
+// `venue.with_full_circuit`.
 pub fn writes() -> List<Write> {
   [
     Write { route: "POST /fixtures", body: spot("new", 101, "a", 0) },

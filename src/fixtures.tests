@@ -1,6 +1,7 @@
 import server/scenarios { Reply, anonymous, as_user, start }
-import ./tour { with_sheet }
-import ./venue { house, house_token, join, sheet_text, spot, with_circuits }
+import ./bodies { spot }
+import ./replies { sheet_text }
+import ./venue { house, house_token, join, with_circuits, with_full_circuit }
 
 with scenarios
 
@@ -132,11 +133,11 @@ test "a visitor can't touch anyone else's fixture, even if they share a name wit
 }
 
 test "any of the house staff may move, rename and remove a locked fixture that another one added" {
-  with_sheet((_, _) => {
+  with_full_circuit((_, _) => {
     start(["HOUSE_TOKENS=hal:{house_token},ida:[REDACTED]"])
     ida = as_user("ida").with_header("authorization", "Bearer [REDACTED]")
     moved = ida.patch("/fixtures/rig", `{"address":1}`)
-    renamed = tour.rename(ida, "rig", "foh")
+    renamed = venue.rename(ida, "rig", "foh")
     for reply in [moved, renamed] {
       expect reply.status() == 200 and reply.int_at("address") == 1
       expect reply.text_at("owner") == "house:hal" and reply.json_at("locked") == "true"
@@ -148,7 +149,7 @@ test "any of the house staff may move, rename and remove a locked fixture that a
 }
 
 test "a change that's forbidden and unsafe too gets one reason why not, and the sheet's faults" {
-  with_sheet((_, bo) => {
+  with_full_circuit((_, bo) => {
     before = sheet_text()
     refused = bo.patch("/fixtures/spot", `{"address":15,"watts":601,"locked":true}`)
     expect refused.status() == 403

@@ -1,8 +1,9 @@
 // Each limit in NOTES.md, tried from both sides. The scripts in test/ try the quotas.
 import json
 import server/scenarios { kill, start, wait }
-import ./tour { group, light, placing }
-import ./venue { house, join, sheet_text, spot, with_circuits }
+import ./bodies { group, light, placing, spot }
+import ./replies { sheet_text }
+import ./venue { house, join, with_circuits }
 
 with scenarios
 

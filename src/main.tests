@@ -4,8 +4,9 @@ import tasks
 import server/access_test { Customer }
 import server/request_search
 import server/scenarios { Reply, TestClient, as_user, power_loss, start, wait }
-import ./tour { group, light, locked, placing, told, with_sheet }
-import ./venue { house, join, set_limit, sheet_text, spot, with_circuits }
+import ./bodies { group, light, locked, placing, spot }
+import ./replies { sheet_text, told }
+import ./venue { house, join, set_limit, with_circuits, with_full_circuit }
 
 with scenarios
 
@@ -238,7 +239,7 @@ test "no sequence of requests breaks a rule or gets a 500" (seed: request_search
 }
 
 test "a method or a path that no route has is refused" {
-  with_sheet((ann, _) => {
+  with_full_circuit((ann, _) => {
     before = sheet_text()
     for reply in [ann.put("/fixtures/spot", `{"address":1}`), ann.get("/repatch")] {
       expect reply.status() == 405 and reply.text_at("error") == "bad_method"

@@ -1,14 +1,15 @@
 import tasks
 import server/scenarios { anonymous }
-import ./tour { group, light, locked, places, placing, told, with_rig, with_sheet }
-import ./venue { house, join, sheet_text, spot }
+import ./bodies { group, light, locked, placing, spot }
+import ./replies { places, sheet_text, told }
+import ./venue { house, join, with_full_circuit, with_spare_power }
 
 with scenarios
 
 test "lights fill the gaps, the heaviest gets power first, and a retry places nothing more" {
   add = [light("p", 12, 600), light("q", 10, 1000), light("r", 10, 1500)]
   body = placing([group([1], ["a", "b", "c"], add: add)])
-  with_rig(ann => {
+  with_spare_power(ann => {
     keyed = ann.with_header("idempotency-key", "k")
     first = keyed.post("/repatch", body)
     expect told(first) == "+3 ~0 -0: p 1/41-52 c, q 1/1-10 a, r 1/21-30 b"
@@ -27,7 +28,7 @@ test "wishes go first" {
     light("t", 5, 0, 509),
   ]
 
-  with_rig(ann => {
+  with_spare_power(ann => {
     expect told(ann.post("/repatch", placing([group([1, 2], ["c"], add: add)])))
       == "+5 ~0 -0: p 1/6-10 c, q 1/1-5 c, r 2/18-22 c, s 1/21-25 c, t 1/26-30 c"
   })
@@ -36,7 +37,7 @@ test "wishes go first" {
 test "places are found on the sheet that the other lists would leave" {
   others = `"remove":["spot"],"add":[` + spot("fixed", 1, "c", 0) + "],"
   body = placing([group([1], ["b"], add: [light("big", 492, 2000)])], others)
-  with_rig(ann => {
+  with_spare_power(ann => {
     expect told(ann.post("/repatch", body)) == "+2 ~0 -1: big 1/21-512 b"
   })
 }
@@ -49,14 +50,14 @@ test "a move is lifted off the sheet, and the earlier group's wish wins" {
     ([moves, adds], "+1 ~1 -0: spot 1/31-40 a, p 1/1-10 b"),
   )
 
-  with_rig(ann => {
+  with_spare_power(ann => {
     expect told(ann.post("/repatch", placing(groups))) == expected
   })
 }
 
 test "every light that's left short is named, and nothing changes" {
   add = [light("p", 473, 900), light("q", 472, 200), light("r", 11, 1001)]
-  with_rig(ann => {
+  with_spare_power(ann => {
     before = sheet_text()
     expect told(ann.post("/repatch", placing([group([1], ["zz", "a"], add: add)])))
       == "409: no_such_circuit zz, no_address p, no_address r, no_power q, no_power r"
@@ -66,7 +67,7 @@ test "every light that's left short is named, and nothing changes" {
 
 test "a move that's left short isn't blamed for its old place, and other faults are still named" {
   others = `"add":[` + spot("wide", 21, "b", 2000, 493) + "," + spot("low", 1, "c", 0) + "],"
-  with_rig(ann => {
+  with_spare_power(ann => {
     expect told(ann.post("/repatch", placing([group([1], ["b"], move: ["spot"])], others)))
       == "409: no_address spot, no_power spot, past_end wide"
   })
@@ -75,7 +76,7 @@ test "a move that's left short isn't blamed for its old place, and other faults 
 test "a circuit that the other lists overload has no power, even for a light of 0 watts" {
   body = `{"change":[{"name":"spot","watts":601}],"place":[{"universes":[1],"circuits":["a"],`
     + `"add":[{"name":"haze","model":"Hazer","channels":1,"watts":0}]}]}`
-  with_sheet((ann, _) => {
+  with_full_circuit((ann, _) => {
     before = sheet_text()
     for path in ["/repatch/preview", "/repatch"] {
       refused = ann.post(path, body)
@@ -91,7 +92,7 @@ test "a circuit that the other lists overload has no power, even for a light of 
 
 test "only house staff may move the locked rig or someone else's light, which stay as they were" {
   body = placing([group([2], ["c"], move: ["rig", "spot"])])
-  with_rig(ann => {
+  with_spare_power(ann => {
     expect told(join("bo", "visitor").post("/repatch", body)) == "403: locked rig, not_yours spot"
     expect join("sam", "stagehand").post("/repatch", body).status() == 403
     expect anonymous().post("/repatch", body).status() == 401
@@ -103,7 +104,7 @@ test "only house staff may move the locked rig or someone else's light, which st
 
 test "a light that a visitor may not lock is still placed, or named as short" {
   add = [locked(light("p", 512, 0)), locked(light("q", 1, 0))]
-  with_rig(ann => {
+  with_spare_power(ann => {
     expect told(ann.post("/repatch", placing([group([2], ["c"], add: add)])))
       == "403: may_not_lock p, may_not_lock q, no_address q"
     expect house().post("/repatch", placing([group([2, 3], ["c"], add: add)])).status() == 200
@@ -114,7 +115,7 @@ test "a light that a visitor may not lock is still placed, or named as short" {
 test "a repeated, taken or unknown name is refused, and takes no room" {
   add = [light("rig", 472, 2000), light("p", 472, 2000)]
   moves = group([1], ["c"], move: ["spot"])
-  with_rig(ann => {
+  with_spare_power(ann => {
     for body in [placing([moves], `"remove":["spot"],`), placing([moves, moves])] {
       expect told(ann.post("/repatch", body)) == "409: repeated spot"
     }
@@ -125,7 +126,7 @@ test "a repeated, taken or unknown name is refused, and takes no room" {
 }
 
 test "a group may be empty, but its circuits have to exist, and each missing one is named once" {
-  with_rig(ann => {
+  with_spare_power(ann => {
     expect ann.post("/repatch", placing([])).body == `{"added":0,"changed":0,"removed":0}`
     expect ann.post("/repatch", placing([group([1], ["a"])])).body
       == `{"added":0,"changed":0,"removed":0,"placed":[]}`
@@ -144,7 +145,7 @@ test "a group of any other form is a bad request" {
       group([1], ["c"]).replace("}", ",{field}}")
     })
 
-  with_rig(ann => {
+  with_spare_power(ann => {
     for bad in groups { expect ann.post("/repatch", placing([bad])).status() == 400 }
     expect ann.post("/repatch", `{"place":null}`).status() == 400
   })
@@ -153,7 +154,7 @@ test "a group of any other form is a bad request" {
 test "when two people place at once, the second gets what the first left" {
   (universes, other): (List<Int>, Text) =
     each(([2], "409: no_address NAME"), ([2, 3], "+1 ~0 -0: NAME 3/1-300 b"))
-  with_rig(ann => {
+  with_spare_power(ann => {
     people = [ann, join("bo", "visitor")]
     replies = simulate(only: [], () => tasks.map_index(2, i => {
       body = placing([group(universes, ["c", "b"], add: [light("light-{i}", 300, 1500)])])

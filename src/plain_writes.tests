@@ -1,13 +1,13 @@
 // A write that has a query or a condition is refused, and changes nothing.
 import server/scenarios { Reply, TestClient, anonymous, served_routes, stored_rows, write_bytes }
 import ./each_write { Extra, Write, strike, writes }
-import ./tour { with_sheet }
-import ./venue { house, house_token, join, set_limit, sheet_text, spot }
+import ./replies { sheet_text }
+import ./venue { house, house_token, join, with_full_circuit }
 
 with scenarios
 
 test "a write with a query is refused, but a bare ? isn't a query" {
-  with_sheet((ann, _) => {
+  with_full_circuit((ann, _) => {
     before = sheet_text()
     for path in ["/repatch?preview=true", "/repatch?preview", "/repatch/preview?x=1"] {
       expect ann.post(path, strike).status() == 400
@@ -23,7 +23,7 @@ test "a write with a query is refused, but a bare ? isn't a query" {
 }
 
 test "a write with a condition is refused" {
-  with_sheet((ann, _) => {
+  with_full_circuit((ann, _) => {
     before = sheet_text()
     if_same = ann.with_header("If-Match", `"nope"`)
     if_old = ann.with_header("If-Unmodified-Since", "Sat, 01 Jan 2000 00:00:00 GMT")
@@ -36,7 +36,7 @@ test "a write with a condition is refused" {
 }
 
 test "a write with both a query and a condition is told about the query" {
-  with_sheet((ann, _) => {
+  with_full_circuit((ann, _) => {
     refused = ann.with_header("If-Match", "*").delete("/fixtures/spot?x=1")
     expect refused.status() == 400 and refused.text_at("message") == "a write can't have a query"
     expect ann.get("/fixtures/spot").status() == 200
@@ -44,7 +44,7 @@ test "a write with both a query and a condition is told about the query" {
 }
 
 test "a query is refused after the caller's token and role, and before the fixture is looked at" {
-  with_sheet((ann, _) => {
+  with_full_circuit((ann, _) => {
     expect anonymous().delete("/fixtures/spot?x=1").status() == 401
     expect join("sam", "stagehand").delete("/fixtures/spot?x=1").status() == 403
     expect ann.delete("/fixtures/rig?x=1").status() == 400
@@ -54,7 +54,7 @@ test "a query is refused after the caller's token and role, and before the fixtu
 }
 
 test "a read ignores a query and a condition" {
-  with_sheet((_, _) => {
+  with_full_circuit((_, _) => {
     sam = join("sam", "stagehand")
     for reply in [sam.get("/sheet?x=1"), sam.with_header("If-None-Match", `"old"`).get("/sheet")] {
       expect reply.status() == 200 and reply.body == sheet_text()
@@ -67,7 +67,7 @@ test "a read ignores a query and a condition" {
 }
 
 test "a refused query leaves its key free" {
-  with_sheet((ann, _) => {
+  with_full_circuit((ann, _) => {
     keyed = ann.with_header("idempotency-key", "k2")
     expect keyed.post("/repatch?preview=true", strike).status() == 400
     saved = keyed.post("/repatch", strike)
@@ -86,7 +86,7 @@ test "every route that writes refuses any query or condition, and saves nothing,
   })
 
   extra = each(queries + conditions)
-  with_sheet((ann, _) => {
+  with_full_circuit((ann, _) => {
     // A route that's added later has to be listed too.
     for (method, pattern) in served_routes() {
       expect method == "GET" or writes().any(write => write.route == "{method} {pattern}")
@@ -122,7 +122,7 @@ fn expect_refused(reply: Reply, extra: Extra) {
 test "a condition is refused even if it's empty, isn't UTF-8, or is sent twice" {
   name = each("If-Match", "If-None-Match", "If-Unmodified-Since")
   value: List<u8> = each([], [0xff], concat(["a\r\n", name, ":b"]))
-  with_sheet((_, _) => {
+  with_full_circuit((_, _) => {
     head = "DELETE /fixtures/spot HTTP/1.1\r\nhost: 127.0.0.1\r\n"
       + "authorization: Bearer {house_token}\r\n{name}:"
     reply = write_bytes("raw", concat([head, value, "\r\n\r\n"]), 1s).bytes()

@@ -1,7 +1,8 @@
 import tasks
 import server/scenarios { TestClient, anonymous, kill, main_host, start, wait }
-import ./tour { group, light, places, placing, told, with_rig }
-import ./venue { house, join, sheet_text, spot }
+import ./bodies { group, light, placing }
+import ./replies { places, sheet_text, told }
+import ./venue { house, join, with_spare_power }
 
 with scenarios
 
@@ -21,7 +22,7 @@ fn three_lights() -> Text {
 }
 
 test "a preview shows the places, and the real request may use the same key" {
-  with_rig(ann => {
+  with_spare_power(ann => {
     keyed = ann.with_header("idempotency-key", "k")
     expect preview_then_save(keyed, three_lights()) == 200
     expect places() == "q 1/1-10 a, rig 1/11-20 a, r 1/21-30 b, spot 1/31-40 b, p 1/41-52 c"
@@ -51,12 +52,12 @@ test "a preview gets the same reply as any repatch" {
     (`{}` + " ".repeat((8 << 20) - 1), 413),
   )
 
-  with_rig(ann => { expect preview_then_save(ann, body) == status })
+  with_spare_power(ann => { expect preview_then_save(ann, body) == status })
 }
 
 test "a preview refuses the same people" {
   body = placing([group([2], ["c"], move: ["rig", "spot"])])
-  with_rig(_ => {
+  with_spare_power(_ => {
     expect preview_then_save(join("bo", "visitor"), body) == 403
     expect preview_then_save(join("sam", "stagehand"), body) == 403
     expect preview_then_save(anonymous(), body) == 401
@@ -67,14 +68,14 @@ test "a preview refuses the same people" {
 test "a preview is refused by the quota on fixtures" {
   (count, status) = each((9_998, 200), (9_999, 409))
   add = List.filled_by(count, at => light("{at}", 1, 0))
-  with_rig(ann => {
+  with_spare_power(ann => {
     body = placing([group(List.filled_by(20, at => at), ["c"], add: add)])
     expect preview_then_save(ann, body) == status
   })
 }
 
 test "a preview whose token is revoked while it's on its way is refused too" {
-  with_rig(ann => {
+  with_spare_power(ann => {
     (late, _) = tasks.all(
       () => ann.with_slow_body(2s).post("/repatch/preview", three_lights()),
       () => {
@@ -89,7 +90,7 @@ test "a preview whose token is revoked while it's on its way is refused too" {
 
 test "a preview reserves nothing from someone who saves at the same moment, and isn't saved" {
   body = placing([group([2], ["c"], add: [light("p", 300, 1500)])])
-  with_rig(ann => {
+  with_spare_power(ann => {
     bo = join("bo", "visitor")
     (previewed, saved) = simulate(
       only: [],
@@ -108,7 +109,7 @@ test "a preview reserves nothing from someone who saves at the same moment, and 
 }
 
 test "a preview writes nothing, so it works while the disk is full" {
-  with_rig(ann => {
+  with_spare_power(ann => {
     main_host().edit_disk(disk => { disk.free_bytes = 0 })
     expect ann.post("/repatch", three_lights()).status() == 507
     expect ann.post("/repatch/preview", three_lights()).status() == 200

@@ -2,7 +2,8 @@
 // fails if they're sent anything different.
 import server/scenarios { anonymous }
 import server/two_worlds
-import ./venue { house, join, spot, with_circuits }
+import ./bodies { spot }
+import ./venue { house, join, with_circuits }
 
 with scenarios
 

@@ -1,13 +1,14 @@
 import tasks
 import server/scenarios { Reply, TestClient, anonymous, kill, start }
-import ./tour { places, rename, told, with_sheet }
-import ./venue { house, join, set_limit, sheet_text, spot, with_server }
+import ./bodies { spot }
+import ./replies { places, sheet_text, told }
+import ./venue { house, join, rename, with_full_circuit }
 
 with scenarios
 
 test "a fixture that its owner or house staff rename changes in nothing else, owner included" {
   is_by_house = each(false, true)
-  with_sheet((ann, _) => {
+  with_full_circuit((ann, _) => {
     renamed = rename(if is_by_house { house() } else { ann }, "spot", "ann-spot")
     expect renamed.status() == 200
     expect renamed.body
@@ -28,7 +29,7 @@ test "a fixture that its owner or house staff rename changes in nothing else, ow
 }
 
 test "the old name is free at once, for anyone" {
-  with_sheet((ann, bo) => {
+  with_full_circuit((ann, bo) => {
     expect rename(ann, "spot", "ann-spot").status() == 200
     expect bo.post("/fixtures", spot("spot", 1, "a", 0, universe: 2)).status() == 201
     expect told(rename(ann, "spot", "again")) == "403: not_yours spot"
@@ -36,7 +37,7 @@ test "the old name is free at once, for anyone" {
 }
 
 test "another fixture's name is taken, but a fixture's own isn't, and neither changes the sheet" {
-  with_sheet((ann, _) => {
+  with_full_circuit((ann, _) => {
     before = sheet_text()
     expect told(rename(ann, "spot", "wash")) == "409: name_taken wash"
     expect told(rename(house(), "spot", "rig")) == "409: name_taken rig"
@@ -47,7 +48,7 @@ test "another fixture's name is taken, but a fixture's own isn't, and neither ch
 }
 
 test "only those who may change a fixture may rename it, even to its own name" {
-  with_sheet((ann, bo) => {
+  with_full_circuit((ann, bo) => {
     before = sheet_text()
     expect told(rename(bo, "spot", "mine")) == "403: not_yours spot"
     expect told(rename(bo, "spot", "spot")) == "403: not_yours spot"
@@ -63,7 +64,7 @@ test "only those who may change a fixture may rename it, even to its own name" {
 }
 
 test "a visitor's fixture that's locked stays locked, and theirs, when house staff rename it" {
-  with_sheet((ann, _) => {
+  with_full_circuit((ann, _) => {
     expect house().patch("/fixtures/spot", `{"locked":true}`).status() == 200
     expect told(rename(ann, "spot", "key")) == "403: locked spot"
     expect rename(house(), "spot", "key").text_at("owner") == "ann"
@@ -84,7 +85,7 @@ test "a rename takes a fixture that's there and a good name, and a change still 
     "",
   ]
 
-  with_sheet((ann, _) => {
+  with_full_circuit((ann, _) => {
     before = sheet_text()
     for name in ["ghost", "Spot"] { expect rename(ann, name, "x").status() == 404 }
     expect rename(ann, "ghost", "ghost").status() == 404
@@ -103,7 +104,7 @@ test "a rename takes a fixture that's there and a good name, and a change still 
 }
 
 test "a retry gets the first reply, and doesn't rename the fixture that has the old name now" {
-  with_sheet((ann, _) => {
+  with_full_circuit((ann, _) => {
     keyed = ann.with_header("idempotency-key", "k")
     first = rename(keyed, "spot", "ann-spot")
     expect first.status() == 200 and rename(ann, "wash", "spot").status() == 200
@@ -115,7 +116,7 @@ test "a retry gets the first reply, and doesn't rename the fixture that has the 
 
 // With `only: []` there are no faults, and just the order of the server's tasks changes.
 test "when two fixtures are given one name at once, just one gets it" {
-  with_sheet((ann, _) => {
+  with_full_circuit((ann, _) => {
     (anns, hals) = simulate(
       only: [],
       () => tasks.all(() => rename(ann, "spot", "key"), () => rename(house(), "rig", "key")),
@@ -132,7 +133,7 @@ test "when two fixtures are given one name at once, just one gets it" {
 }
 
 test "when one fixture is given two names at once, a reader sees it under exactly one" {
-  with_sheet((ann, bo) => {
+  with_full_circuit((ann, bo) => {
     before = sheet_text()
     (anns, hals, seen) = simulate(
       only: [],

@@ -1,5 +1,7 @@
 import server/scenarios { TestClient }
-import ./venue { house, join, sheet_text, spot, with_circuits }
+import ./bodies { spot }
+import ./replies { sheet_text }
+import ./venue { house, join, with_circuits }
 
 with scenarios
 

@@ -4,7 +4,8 @@ import json { Json }
 import server/scenarios {
   DiskFault, TestClient, as_user, kill, main_host, power_loss, set_disk_fault, start, wait,
 }
-import ./venue { house, join, spot, with_circuits }
+import ./bodies { spot }
+import ./venue { house, join, with_circuits }
 
 with scenarios
 

@@ -2,13 +2,13 @@
 import tasks
 import server/scenarios { as_user, power_loss, start, stored_rows, wait }
 import ./each_write { writes }
-import ./tour { places, rename, told, with_sheet }
-import ./venue { house }
+import ./replies { places, told }
+import ./venue { house, rename, with_full_circuit }
 
 with scenarios
 
 test "a refusal's retry is judged afresh, and once it succeeds, that reply is kept" {
-  with_sheet((ann, _) => {
+  with_full_circuit((ann, _) => {
     keyed = ann.with_header("idempotency-key", "k1")
     expect told(rename(keyed, "spot", "wash")) == "409: name_taken wash"
 
@@ -26,7 +26,7 @@ test "a refusal's retry is judged afresh, and once it succeeds, that reply is ke
 test "no kind of refusal uses up its key" {
   (name, to, status) =
     each(("spot", "BAD", 400), ("rig", "x", 403), ("ghost", "x", 404), ("spot", "wash", 409))
-  with_sheet((ann, _) => {
+  with_full_circuit((ann, _) => {
     keyed = ann.with_header("idempotency-key", "k")
     expect rename(keyed, name, to).status() == status
     expect keyed.delete("/fixtures/wash").status() == 204
@@ -35,7 +35,7 @@ test "no kind of refusal uses up its key" {
 
 // The later writes undo the earlier ones, so most of these would change a row if they ran again.
 test "no route saves a retry again, whether it's sent at once, or after a power loss and hours" {
-  with_sheet((_, _) => {
+  with_full_circuit((_, _) => {
     for at, write in writes() {
       keyed = house().with_header("idempotency-key", "k{at}")
       replies = tasks.map_index(3, _ => write.send(keyed)).sorted_by(reply => reply.status())
@@ -63,7 +63,7 @@ test "no route saves a retry again, whether it's sent at once, or after a power 
 
 // README.md's advice on memory only allows for one day's keys.
 test "a key takes no room once its day is over" {
-  with_sheet((ann, _) => {
+  with_full_circuit((ann, _) => {
     expect rename(ann.with_header("idempotency-key", "k"), "spot", "key").status() == 200
     expect stored_rows("kit_keys_used").size == 1
     wait(24h + 10m)
@@ -72,7 +72,7 @@ test "a key takes no room once its day is over" {
 }
 
 test "a key that has been used can't be used for a different request" {
-  with_sheet((ann, _) => {
+  with_full_circuit((ann, _) => {
     keyed = ann.with_header("idempotency-key", "k")
     expect keyed.patch("/fixtures/spot", `{"address":100}`).status() == 200
     reuses = [keyed.patch("/fixtures/spot", `{"address":200}`), keyed.delete("/fixtures/wash")]
@@ -86,7 +86,7 @@ test "a key that has been used can't be used for a different request" {
 
 test "a key belongs to a person, so a retry with their new token gets the first reply" {
   move = `{"address":100}`
-  with_sheet((ann, _) => {
+  with_full_circuit((ann, _) => {
     old_token = ann.with_header("idempotency-key", "k")
     first = old_token.patch("/fixtures/spot", move)
     expect first.status() == 200

@@ -1,20 +1,16 @@
-// Helpers for the tests that run the real server on a simulated network, disk and clock.
+// Helpers that run the real server on a simulated network, disk and clock: the scenes that tests
+// start from, and the people in them. bodies.tests has what they send, and replies.tests reads what
+// comes back.
 import json
 import server/scenarios { Reply, TestClient, as_user }
+import ./bodies { locked, spot }
 import ./main
 
 pub const house_token = "a-token-for-the-house-staff"
 
-pub fn with_server(scene: fn()) {
-  scenarios.run(main.main, settings: ["HOUSE_TOKENS=hal:{house_token}"], scene)
-}
-
+// Hal, of the house staff.
 pub fn house() -> TestClient {
   as_user("hal").with_header("authorization", "Bearer {house_token}")
-}
-
-pub fn set_limit(circuit: Str, watts: Int) -> Reply {
-  house().put("/circuits/{circuit}", json.object().put("limit_watts", watts).finish())
 }
 
 // Has house staff add someone to the crew, and returns a client with their token.
@@ -23,28 +19,20 @@ pub fn join(name: Str, role: Str) -> TestClient {
   as_user(name).with_login(added)
 }
 
-// The JSON for a new fixture, which is a 10-channel, 500 W spot in universe 1 unless told
-// otherwise.
-pub fn spot(
-  name: Str,
-  address: Int,
-  circuit: Str = "a1",
-  watts: Int = 500,
-  channels: Int = 10,
-  universe: Int = 1,
-) -> Text {
-  json.object()
-    .put("name", name)
-    .put("model", "Spot")
-    .put("channels", channels)
-    .put("watts", watts)
-    .put("universe", universe)
-    .put("address", address)
-    .put("circuit", circuit)
-    .finish()
+pub fn set_limit(circuit: Str, watts: Int) -> Reply {
+  house().put("/circuits/{circuit}", json.object().put("limit_watts", watts).finish())
 }
 
-// Starts a server with two circuits, "a1" and "a2", of 1,000 W each.
+pub fn rename(client: TestClient, name: Str, to: Str) -> Reply {
+  client.post("/fixtures/{name}/rename", json.object().put("to", to).finish())
+}
+
+// The server has no data.
+pub fn with_server(scene: fn()) {
+  scenarios.run(main.main, settings: ["HOUSE_TOKENS=hal:{house_token}"], scene)
+}
+
+// There are two circuits, "a1" and "a2", of 1,000 W each, and no fixtures.
 pub fn with_circuits(scene: fn()) {
   with_server(() => {
     for circuit in ["a1", "a2"] { expect set_limit(circuit, 1000).status() == 201 }
@@ -52,4 +40,30 @@ pub fn with_circuits(scene: fn()) {
   })
 }
 
-pub fn sheet_text() -> Text { house().get("/sheet").body }
+// Each of these circuits has a limit of 2,000 W, and the locked "rig" has 1/11-20 and 1,000 W on
+// "a". The scene is given Ann, a visitor.
+fn with_rig(circuits: [Str], scene: fn(TestClient)) {
+  with_server(() => {
+    for circuit in circuits { expect set_limit(circuit, 2000).status() == 201 }
+    expect house().post("/fixtures", locked(spot("rig", 11, "a", 1000))).status() == 201
+    scene(join("ann", "visitor"))
+  })
+}
+
+// Besides the rig, Ann's "spot" has 1/31-40 and 500 W on "b", and nothing is on "c".
+pub fn with_spare_power(scene: fn(TestClient)) {
+  with_rig(["a", "b", "c"], ann => {
+    expect ann.post("/fixtures", spot("spot", 31, "b")).status() == 201
+    scene(ann)
+  })
+}
+
+// The rig fills the only circuit, together with Ann's "spot" (1/31-40, 600 W) and "wash" (1/41-50,
+// 400 W). The scene is also given Bo, another visitor.
+pub fn with_full_circuit(scene: fn(TestClient, TestClient)) {
+  with_rig(["a"], ann => {
+    expect ann.post("/fixtures", spot("spot", 31, "a", 600)).status() == 201
+    expect ann.post("/fixtures", spot("wash", 41, "a", 400)).status() == 201
+    scene(ann, join("bo", "visitor"))
+  })
+}
