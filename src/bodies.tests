@@ -1,8 +1,20 @@
-// Helpers that write the JSON that tests send.
+// Helpers that write the JSON that tests send. They take any value, even one that the server has to
+// refuse.
 import json { Json }
 
-// The JSON for a new fixture, which is a 10-channel, 500 W spot in universe 1 unless told
-// otherwise.
+// This leaves out each field that's none.
+data Sent is Json {
+  name: Text,
+  model: Text,
+  channels: Int,
+  watts: Int,
+  universe: Int? = none,
+  address: Int?,
+  circuit: Text? = none,
+  locked: Bool?,
+}
+
+// A new fixture, with its place.
 pub fn spot(
   name: Str,
   address: Int,
@@ -10,38 +22,53 @@ pub fn spot(
   watts: Int = 500,
   channels: Int = 10,
   universe: Int = 1,
+  model: Str = "Spot",
+  locked: Bool? = none,
 ) -> Text {
-  json.object()
-    .put("name", name)
-    .put("model", "Spot")
-    .put("channels", channels)
-    .put("watts", watts)
-    .put("universe", universe)
-    .put("address", address)
-    .put("circuit", circuit)
-    .finish()
+  json.encode(Sent { name, model, channels, watts, universe, address, circuit, locked })
 }
 
-pub fn locked(fixture: Str) -> Text { fixture.replace("}", `,"locked":true}`) }
-
-data NewLight is Json { name: Text, model: Text, channels: Int, watts: Int, address: Int? }
-
-// These three return JSON.
-pub fn light(name: Str, channels: Int, watts: Int, wish: Int? = none) -> Text {
-  json.encode(NewLight { name, model: "Wash", channels, watts, address: wish })
+// A new light for a group, which the service has to find a place for.
+pub fn light(
+  name: Str,
+  channels: Int,
+  watts: Int,
+  wish: Int? = none,
+  locked: Bool? = none,
+) -> Text {
+  json.encode(Sent { name, model: "Wash", channels, watts, address: wish, locked })
 }
 
+// Here and below, a list that's optional is left out if it's empty.
 pub fn group(universes: [Int], circuits: [Str], move: [Str] = [], add: [Text] = []) -> Text {
-  `{"universes":`
-    + json.encode(universes)
-    + `,"circuits":`
-    + json.encode(circuits)
-    + (if move.is_empty() { "" } else { `,"move":` + json.encode(move) })
-    + (if add.is_empty() { "" } else { `,"add":[` + add.join(",") + "]" })
-    + "}"
+  var body = json.object().ints("universes", universes).raw("circuits", json.encode(circuits))
+  if not move.is_empty() { body = body.raw("move", json.encode(move)) }
+  if not add.is_empty() { body = body.raw_list("add", add) }
+  body.finish()
 }
 
-// `others` is the repatch's other lists, each with a comma after it.
-pub fn placing(groups: [Text], others: Str = "") -> Text {
-  `{` + others + `"place":[` + groups.join(",") + "]}"
+pub fn repatch_of(
+  add: [Text] = [],
+  change: [Text] = [],
+  remove: [Text] = [],
+  place: [Text] = [],
+) -> Text {
+  var body = json.object()
+  if not add.is_empty() { body = body.raw_list("add", add) }
+  if not change.is_empty() { body = body.raw_list("change", change) }
+  if not remove.is_empty() { body = body.texts("remove", remove) }
+  if not place.is_empty() { body = body.raw_list("place", place) }
+  body.finish()
 }
+
+// A repatch that has only these groups.
+pub fn placing(groups: [Text]) -> Text { json.object().raw_list("place", groups).finish() }
+
+// Spoils a good body with one more field. `value` is JSON.
+pub fn with_field(body: Str, name: Str, value: Str) -> Text {
+  var tree = json.decode<json.Tree>(body)
+  expect tree.put(name, json.decode<json.Tree>(value))
+  tree.json()
+}
+
+expect with_field(`{"name":"a"}`, "address", "null") == `{"name":"a","address":null}`

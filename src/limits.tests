@@ -1,7 +1,7 @@
 // Each limit in NOTES.md, tried from both sides. The scripts in test/ try the quotas.
 import json
 import server/scenarios { kill, start, wait }
-import ./bodies { group, light, placing, spot }
+import ./bodies { group, light, placing, repatch_of, spot }
 import ./replies { sheet_text }
 import ./venue { house, join, with_circuits }
 
@@ -11,8 +11,8 @@ test "the least and the greatest values are accepted" {
   body = each(
     spot("a", 1, watts: 0, channels: 512, universe: 0),
     spot("z".repeat(64), 512, watts: 1_000_000, channels: 1, universe: 65_535),
-    spot("az-09_", 1).replace("Spot", "S"),
-    spot("a", 1).replace("Spot", "💡".repeat(100)),
+    spot("az-09_", 1, model: "S"),
+    spot("a", 1, model: "💡".repeat(100)),
   )
 
   with_circuits(() => {
@@ -23,14 +23,14 @@ test "the least and the greatest values are accepted" {
 
 test "a bad name, model or wattage is a bad request, alone or in a repatch" {
   bodies = ["", "a".repeat(65), "A", "a/b", "a:b", "é"].map(name => spot(name, 1))
-    + ["", " ", "m".repeat(101)].map(model => spot("a", 1).replace("Spot", model))
+    + ["", " ", "m".repeat(101)].map(model => spot("a", 1, model: model))
     + [spot("a", 1, "A1"), spot("a", 1, watts: 1_000_001)]
 
   with_circuits(() => {
     before = sheet_text()
     for body in bodies {
       expect house().post("/fixtures", body).status() == 400
-      expect house().post("/repatch", `{"add":[` + body + "]}").status() == 400
+      expect house().post("/repatch", repatch_of(add: [body])).status() == 400
     }
 
     expect sheet_text() == before
@@ -39,17 +39,15 @@ test "a bad name, model or wattage is a bad request, alone or in a repatch" {
 
 test "a repatch may have 20,000 entries in its three lists together" {
   (removed, status) = each((19_998, 409), (19_999, 400))
-  names = json.encode(List.filled(removed, "a"))
-  with_circuits(() => {
-    body = `{"add":[` + spot("a", 1) + `],"change":[{"name":"a"}],"remove":` + names + "}"
-    expect house().post("/repatch", body).status() == status
-  })
+  names = List<Text>.filled(removed, "a")
+  body = repatch_of(add: [spot("a", 1)], change: [`{"name":"a"}`], remove: names)
+  with_circuits(() => { expect house().post("/repatch", body).status() == status })
 }
 
 test "the lights in a repatch's groups count toward its 20,000 entries" {
   (moved, status) = each((19_998, 409), (19_999, 400))
   moves = group([1], ["a1"], move: List<Str>.filled(moved, "a"))
-  body = placing([moves, group([1], ["a1"], add: [light("a", 1, 0)])], `"remove":["a"],`)
+  body = repatch_of(remove: ["a"], place: [moves, group([1], ["a1"], add: [light("a", 1, 0)])])
   with_circuits(() => { expect house().post("/repatch", body).status() == status })
 }
 
@@ -93,7 +91,7 @@ test "a retry gets a reply of up to 1,024 bytes again, and never places again" {
 
     // With the lights gone, a retry that ran would bring them back.
     names = json.parse(first.body).at("placed").items().map(it => it.at("name").text())
-    expect house().post("/repatch", json.object().put("remove", names).finish()).status() == 200
+    expect house().post("/repatch", repatch_of(remove: names)).status() == 200
     kill()
     start([])
     again = ann.post("/repatch", body)

@@ -4,7 +4,7 @@ import tasks
 import server/access_test { Customer }
 import server/request_search
 import server/scenarios { Reply, TestClient, as_user, power_loss, start, wait }
-import ./bodies { group, light, locked, placing, spot }
+import ./bodies { group, light, placing, repatch_of, spot }
 import ./replies { sheet_text, told }
 import ./venue { house, join, set_limit, with_circuits, with_full_circuit }
 
@@ -125,7 +125,7 @@ test "a request that's still on its way when its token is revoked or replaced sa
 
 fn add_three(client: TestClient) {
   added = [spot("a", 1), spot("b", 11), spot("c", 21, "a2")]
-  expect client.post("/repatch", `{"add":[` + added.join(",") + "]}").status() == 200
+  expect client.post("/repatch", repatch_of(add: added)).status() == 200
 }
 
 fn swap_and_strike(client: TestClient) -> Reply {
@@ -203,15 +203,15 @@ fn set_up_tour(name: Str) -> Customer {
 
   expect visitor.post("/fixtures", spot("{name}-1", 1, name, universe: universe)).status() == 201
   expect visitor.patch("/fixtures/{name}-1", `{"address":2}`).status() == 200
-  added = `{"add":[` + spot("{name}-2", 21, name, universe: universe) + "]}"
+  added = repatch_of(add: [spot("{name}-2", 21, name, universe: universe)])
   preview_and_save(visitor, added)
   _ = visitor.post("/fixtures", spot("{name}-3", 41, name, watts: 0, universe: universe))
   moved = json.object().put("name", "{name}-1").put("address", 41).finish()
-  preview_and_save(visitor, "\{\"change\":[{moved}],\"remove\":[\"{name}-3\"]}")
+  preview_and_save(visitor, repatch_of(change: [moved], remove: ["{name}-3"]))
   expect house().patch("/fixtures/{name}-2", `{"locked":true}`).status() == 200
-  rig = spot("{name}-rig", 61, name, watts: 0, universe: universe).replace("}", `,"locked":true}`)
+  rig = spot("{name}-rig", 61, name, watts: 0, universe: universe, locked: true)
   expect house().post("/fixtures", rig).status() == 201
-  lights = [locked(light("{name}-4", 10, 0, 81)), light("{name}-5", 10, 0)]
+  lights = [light("{name}-4", 10, 0, 81, locked: true), light("{name}-5", 10, 0)]
   truss = group([universe], [name], ["{name}-1", "{name}-2"], lights)
   preview_and_save(house(), placing([truss]))
   renamed = json.object().put("to", "{name}-6").finish()

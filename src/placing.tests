@@ -1,6 +1,6 @@
 import tasks
 import server/scenarios { anonymous }
-import ./bodies { group, light, locked, placing, spot }
+import ./bodies { group, light, placing, repatch_of, spot, with_field }
 import ./replies { places, sheet_text, told }
 import ./venue { house, join, with_full_circuit, with_spare_power }
 
@@ -35,8 +35,8 @@ test "wishes go first" {
 }
 
 test "places are found on the sheet that the other lists would leave" {
-  others = `"remove":["spot"],"add":[` + spot("fixed", 1, "c", 0) + "],"
-  body = placing([group([1], ["b"], add: [light("big", 492, 2000)])], others)
+  truss = group([1], ["b"], add: [light("big", 492, 2000)])
+  body = repatch_of(add: [spot("fixed", 1, "c", 0)], remove: ["spot"], place: [truss])
   with_spare_power(ann => {
     expect told(ann.post("/repatch", body)) == "+2 ~0 -1: big 1/21-512 b"
   })
@@ -66,10 +66,10 @@ test "every light that's left short is named, and nothing changes" {
 }
 
 test "a move that's left short isn't blamed for its old place, and other faults are still named" {
-  others = `"add":[` + spot("wide", 21, "b", 2000, 493) + "," + spot("low", 1, "c", 0) + "],"
+  add = [spot("wide", 21, "b", 2000, 493), spot("low", 1, "c", 0)]
+  body = repatch_of(add: add, place: [group([1], ["b"], move: ["spot"])])
   with_spare_power(ann => {
-    expect told(ann.post("/repatch", placing([group([1], ["b"], move: ["spot"])], others)))
-      == "409: no_address spot, no_power spot, past_end wide"
+    expect told(ann.post("/repatch", body)) == "409: no_address spot, no_power spot, past_end wide"
   })
 }
 
@@ -103,7 +103,7 @@ test "only house staff may move the locked rig or someone else's light, which st
 }
 
 test "a light that a visitor may not lock is still placed, or named as short" {
-  add = [locked(light("p", 512, 0)), locked(light("q", 1, 0))]
+  add = [light("p", 512, 0, locked: true), light("q", 1, 0, locked: true)]
   with_spare_power(ann => {
     expect told(ann.post("/repatch", placing([group([2], ["c"], add: add)])))
       == "403: may_not_lock p, may_not_lock q, no_address q"
@@ -116,7 +116,7 @@ test "a repeated, taken or unknown name is refused, and takes no room" {
   add = [light("rig", 472, 2000), light("p", 472, 2000)]
   moves = group([1], ["c"], move: ["spot"])
   with_spare_power(ann => {
-    for body in [placing([moves], `"remove":["spot"],`), placing([moves, moves])] {
+    for body in [repatch_of(remove: ["spot"], place: [moves]), placing([moves, moves])] {
       expect told(ann.post("/repatch", body)) == "409: repeated spot"
     }
 
@@ -136,13 +136,20 @@ test "a group may be empty, but its circuits have to exist, and each missing one
 }
 
 test "a group of any other form is a bad request" {
-  fields = [`"circuit":"c"`, `"universe":1`, `"address":null`, `"address":0`, `"address":513`]
-  groups = fields.map(field => group([1], ["c"], add: [light("p", 1, 0).replace("}", ",{field}}")]))
+  bad_lights = [
+    ("circuit", `"c"`),
+    ("universe", "1"),
+    ("address", "null"),
+    ("address", "0"),
+    ("address", "513"),
+  ].map(((name, value)) => with_field(light("p", 1, 0), name, value))
+
+  groups = bad_lights.map(bad => group([1], ["c"], add: [bad]))
     + [group([], ["c"]), group(List.filled(101, 1), ["c"]), group([65_536], ["c"])]
     + [group([1], []), group([1], List<Str>.filled(101, "c")), group([1], ["C"])]
     + [`{"universes":[1]}`, `{"circuits":["c"]}`, "null"].map(text => "{text}")
-    + [`"move":null`, `"add":null`, `"remove":[]`].map(field => {
-      group([1], ["c"]).replace("}", ",{field}}")
+    + [("move", "null"), ("add", "null"), ("remove", "[]")].map(((name, value)) => {
+      with_field(group([1], ["c"]), name, value)
     })
 
   with_spare_power(ann => {

@@ -89,14 +89,15 @@ test "a preview whose token is revoked while it's on its way is refused too" {
 }
 
 test "a preview reserves nothing from someone who saves at the same moment, and isn't saved" {
-  body = placing([group([2], ["c"], add: [light("p", 300, 1500)])])
+  anns = placing([group([2], ["c"], add: [light("p", 300, 1500)])])
+  bos = placing([group([2], ["c"], add: [light("q", 300, 1500)])])
   with_spare_power(ann => {
     bo = join("bo", "visitor")
     (previewed, saved) = simulate(
       only: [],
       () => tasks.all(
-        () => told(ann.post("/repatch/preview", body)),
-        () => told(bo.post("/repatch", body.replace(`"p"`, `"q"`))),
+        () => told(ann.post("/repatch/preview", anns)),
+        () => told(bo.post("/repatch", bos)),
       ),
     )
 

@@ -1,5 +1,5 @@
 import server/scenarios { TestClient }
-import ./bodies { spot }
+import ./bodies { repatch_of, spot, with_field }
 import ./replies { sheet_text }
 import ./venue { house, join, with_circuits }
 
@@ -9,7 +9,7 @@ with scenarios
 fn with_two_spots(scene: fn(TestClient)) {
   with_circuits(() => {
     ann = join("ann", "visitor")
-    body = `{"add":[` + spot("a", 1, "a1", 1000) + "," + spot("b", 11, "a2", 1000) + "]}"
+    body = repatch_of(add: [spot("a", 1, "a1", 1000), spot("b", 11, "a2", 1000)])
     expect ann.post("/repatch", body).body == `{"added":2,"changed":0,"removed":0}`
     scene(ann)
   })
@@ -31,7 +31,7 @@ test "two fixtures swap addresses and full circuits, though neither could move a
 
 test "a new fixture takes the place of one that the same repatch removes" {
   with_two_spots(ann => {
-    body = `{"add":[` + spot("c", 1, "a1", 1000) + `],"remove":["a"]}`
+    body = repatch_of(add: [spot("c", 1, "a1", 1000)], remove: ["a"])
     expect ann.post("/repatch", body).body == `{"added":1,"changed":0,"removed":1}`
     expect ann.get("/fixtures/a").status() == 404 and ann.get("/fixtures/c").status() == 200
   })
@@ -41,9 +41,8 @@ test "a refused repatch changes nothing, and names all of its conflicts" {
   with_two_spots(ann => {
     before = sheet_text()
     added = [spot("fine", 100, watts: 0), spot("late", 510, watts: 0), spot("lost", 200, "z9")]
-    body = `{"add":[`
-      + added.join(",")
-      + `],"change":[{"name":"a","address":8,"circuit":"a2"}],"remove":["ghost"]}`
+    moved = `{"name":"a","address":8,"circuit":"a2"}`
+    body = repatch_of(add: added, change: [moved], remove: ["ghost"])
     refused = ann.post("/repatch", body)
     expect refused.status() == 409 and refused.text_at("error") == "conflict"
     expect refused.json_at("conflicts")
@@ -72,7 +71,7 @@ test "a fixture can only be listed once" {
   body = each(
     `{"change":[{"name":"a","address":50},{"name":"a","address":60}]}`,
     `{"change":[{"name":"a","address":50}],"remove":["a","a"]}`,
-    `{"add":[` + spot("a", 50) + `],"remove":["a"]}`,
+    repatch_of(add: [spot("a", 50)], remove: ["a"]),
   )
 
   with_two_spots(ann => {
@@ -86,8 +85,9 @@ test "an empty repatch does nothing, and a mistyped one is refused whole" {
   with_two_spots(ann => {
     before = sheet_text()
     expect ann.post("/repatch", `{}`).body == `{"added":0,"changed":0,"removed":0}`
-    for field in [`"adress":50`, `"address":null`, `"address":513`, `"owner":"bo"`] {
-      body = `{"remove":["b"],"change":[{"name":"a",` + field + "}]}"
+    slips = [("adress", "50"), ("address", "null"), ("address", "513"), ("owner", `"bo"`)]
+    for (name, value) in slips {
+      body = repatch_of(change: [with_field(`{"name":"a"}`, name, value)], remove: ["b"])
       expect ann.post("/repatch", body).status() == 400
     }
 

@@ -3,7 +3,7 @@
 // comes back.
 import json
 import server/scenarios { Reply, TestClient, as_user }
-import ./bodies { locked, spot }
+import ./bodies { spot }
 import ./main
 
 pub const house_token = "a-token-for-the-house-staff"
@@ -45,7 +45,7 @@ pub fn with_circuits(scene: fn()) {
 fn with_rig(circuits: [Str], scene: fn(TestClient)) {
   with_server(() => {
     for circuit in circuits { expect set_limit(circuit, 2000).status() == 201 }
-    expect house().post("/fixtures", locked(spot("rig", 11, "a", 1000))).status() == 201
+    expect house().post("/fixtures", spot("rig", 11, "a", 1000, locked: true)).status() == 201
     scene(join("ann", "visitor"))
   })
 }
