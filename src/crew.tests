@@ -1,5 +1,5 @@
 import server/scenarios { as_user, count_writes_containing }
-import ./venue { house, join, with_server }
+import ./venue { house, join, with_key, with_server }
 
 with scenarios
 
@@ -42,7 +42,7 @@ test "a name is never given out twice, and nobody can be made house staff" {
 
 test "a token is shown once, and is never written to the disk" {
   with_server(() => {
-    retrying = house().with_header("idempotency-key", "k")
+    retrying = with_key(house(), "k")
     token = retrying.post("/crew", `{"name":"annabel","role":"visitor"}`).text_at("token")
     expect retrying.post("/crew", `{"name":"annabel","role":"visitor"}`).status() == 409
     expect count_writes_containing("annabel") > 0 and count_writes_containing(token) == 0

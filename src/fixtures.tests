@@ -1,7 +1,7 @@
-import server/scenarios { Reply, anonymous, as_user, start }
+import server/scenarios { Reply, anonymous, start }
 import ./bodies { spot }
 import ./replies { sheet_text }
-import ./venue { house, house_token, join, with_circuits, with_full_circuit }
+import ./venue { house, house_token, join, with_circuits, with_full_circuit, with_token }
 
 with scenarios
 
@@ -135,7 +135,7 @@ test "a visitor can't touch anyone else's fixture, even if they share a name wit
 test "any of the house staff may move, rename and remove a locked fixture that another one added" {
   with_full_circuit((_, _) => {
     start(["HOUSE_TOKENS=hal:{house_token},ida:[REDACTED]"])
-    ida = as_user("ida").with_header("authorization", "Bearer [REDACTED]")
+    ida = with_token("ida", "[REDACTED]")
     moved = ida.patch("/fixtures/rig", `{"address":1}`)
     renamed = venue.rename(ida, "rig", "foh")
     for reply in [moved, renamed] {

@@ -1,9 +1,9 @@
 // Each limit in NOTES.md, tried from both sides. The scripts in test/ try the quotas.
 import json
-import server/scenarios { kill, start, wait }
+import server/scenarios { wait }
 import ./bodies { group, light, placing, repatch_of, spot }
 import ./replies { sheet_text }
-import ./venue { house, join, with_circuits }
+import ./venue { house, join, restart_after, with_circuits, with_key }
 
 with scenarios
 
@@ -72,7 +72,7 @@ test "a repatch may have 8 MiB, and any other body 64 KiB" {
 test "an idempotency key lasts a day" {
   (later, status) = each((23h, 201), (25h, 409))
   with_circuits(() => {
-    ann = join("ann", "visitor").with_header("idempotency-key", "k")
+    ann = with_key(join("ann", "visitor"), "k")
     expect ann.post("/fixtures", spot("a", 1)).status() == 201
     wait(later)
     expect ann.post("/fixtures", spot("a", 1)).status() == status
@@ -85,15 +85,14 @@ test "a retry gets a reply of up to 1,024 bytes again, and never places again" {
   padded = lights + [light("z".repeat(size - 966), 1, 0)]
   body = placing([group([1], ["a1"], add: padded)])
   with_circuits(() => {
-    ann = join("ann", "visitor").with_header("idempotency-key", "k")
+    ann = with_key(join("ann", "visitor"), "k")
     first = ann.post("/repatch", body)
     expect first.status() == 200 and first.body.size == size
 
     // With the lights gone, a retry that ran would bring them back.
     names = json.parse(first.body).at("placed").items().map(it => it.at("name").text())
     expect house().post("/repatch", repatch_of(remove: names)).status() == 200
-    kill()
-    start([])
+    restart_after(:kill)
     again = ann.post("/repatch", body)
     expect again.status() == status and ann.get("/sheet").int_at("fixtures.size") == 0
     expect if status == 200 {

@@ -3,10 +3,10 @@ import json
 import tasks
 import server/access_test { Customer }
 import server/request_search
-import server/scenarios { Reply, TestClient, as_user, power_loss, start, wait }
+import server/scenarios { Reply, TestClient, as_user, wait }
 import ./bodies { group, light, placing, repatch_of, spot }
 import ./replies { sheet_text, told }
-import ./venue { house, join, set_limit, with_circuits, with_full_circuit }
+import ./venue { house, join, restart_after, set_limit, with_circuits, with_full_circuit, with_key }
 
 with scenarios
 
@@ -130,7 +130,7 @@ fn add_three(client: TestClient) {
 
 fn swap_and_strike(client: TestClient) -> Reply {
   body = `{"change":[{"name":"a","address":11},{"name":"b","address":1}],"remove":["c"]}`
-  client.with_header("idempotency-key", "k").post("/repatch", body)
+  with_key(client, "k").post("/repatch", body)
 }
 
 test "a reader sees all of a repatch or none of it" {
@@ -155,8 +155,7 @@ test "whatever fails, a repatch is saved whole or not at all, and is kept once i
 
     // A client that got no reply can't tell what happened, so it tries again with the same key.
     expect swap_and_strike(ann).status() == 200
-    power_loss()
-    start([])
+    restart_after(:power_loss)
     after = ann.get("/sheet")
     expect after.int_at("fixtures.size") == 2 and after.text_at("fixtures.0.name") == "b"
     expect survived == after.body or (survived == before and reply.end is not :status(200))
@@ -168,10 +167,9 @@ test "whatever fails, a placing is saved whole or not at all, and a retry never 
   with_circuits(() => {
     ann = join("ann", "visitor")
     add_three(ann)
-    (before, keyed) = (sheet_text(), ann.with_header("idempotency-key", "k"))
+    (before, keyed) = (sheet_text(), with_key(ann, "k"))
     reply = simulate(() => keyed.post("/repatch", body))
-    power_loss()
-    start([])
+    restart_after(:power_loss)
     survived = sheet_text()
     expect told(keyed.post("/repatch", body)) == "+1 ~1 -0: a 2/1-10 a2, d 2/11-20 a2"
     expect survived == sheet_text() or (survived == before and reply.end is not :status(200))
@@ -182,8 +180,7 @@ test "a visitor who shares a name with house staff doesn't share their idempoten
   with_circuits(() => {
     (staff, visitor) = (house(), join("hal", "visitor"))
     for (client, status) in [(staff, 201), (visitor, 409)] {
-      expect client.with_header("idempotency-key", "k").post("/fixtures", spot("a", 1)).status()
-        == status
+      expect with_key(client, "k").post("/fixtures", spot("a", 1)).status() == status
     }
   })
 }

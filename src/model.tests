@@ -1,8 +1,8 @@
 // Runs generated requests on the server and on a plain model, and compares them after each. The
 // model is written from the spec, and calls none of the server's code.
 import json { Json }
-import server/scenarios { Reply, TestClient, as_user, kill, power_loss, start }
-import ./venue { house, join, set_limit, with_circuits }
+import server/scenarios { Reply, TestClient, as_user }
+import ./venue { Crash, house, join, restart_after, set_limit, with_circuits }
 
 // There are few of each thing, and the addresses are at the end of the universe, so that fixtures
 // often meet, spill and overload.
@@ -59,7 +59,7 @@ type Step =
   | unwire(Wire)
   | replace_token(Member)
   | revoke_token(Member)
-  | crash(is_power_loss: Bool)
+  | crash(Crash)
 
 type Steps = List<Step> where it.size <= 24
 
@@ -661,10 +661,7 @@ fn compare_with_model(steps: [Step]) {
         :unwire(wire) => model.remove_circuit(wire.name)
         :replace_token(member) => model.replace_token(edit tokens, member)
         :revoke_token(member) => model.revoke_token(member)
-        :crash(is_power_loss) => {
-          if is_power_loss { power_loss() } else { kill() }
-          start([])
-        }
+        :crash(crash) => restart_after(crash)
       }
 
       model.check_sheet()

@@ -2,7 +2,7 @@ import tasks
 import server/scenarios { anonymous }
 import ./bodies { group, light, placing, repatch_of, spot, with_field }
 import ./replies { places, sheet_text, told }
-import ./venue { house, join, with_full_circuit, with_spare_power }
+import ./venue { house, join, with_full_circuit, with_key, with_spare_power }
 
 with scenarios
 
@@ -10,7 +10,7 @@ test "lights fill the gaps, the heaviest gets power first, and a retry places no
   add = [light("p", 12, 600), light("q", 10, 1000), light("r", 10, 1500)]
   body = placing([group([1], ["a", "b", "c"], add: add)])
   with_spare_power(ann => {
-    keyed = ann.with_header("idempotency-key", "k")
+    keyed = with_key(ann, "k")
     first = keyed.post("/repatch", body)
     expect told(first) == "+3 ~0 -0: p 1/41-52 c, q 1/1-10 a, r 1/21-30 b"
     again = keyed.post("/repatch", body)

@@ -1,8 +1,8 @@
 // A write that has a query or a condition is refused, and changes nothing.
-import server/scenarios { Reply, TestClient, anonymous, served_routes, stored_rows, write_bytes }
+import server/scenarios { Reply, anonymous, served_routes, stored_rows, write_bytes }
 import ./each_write { Extra, Write, strike, writes }
 import ./replies { sheet_text }
-import ./venue { house, house_token, join, with_full_circuit }
+import ./venue { house, house_token, join, with_full_circuit, with_key }
 
 with scenarios
 
@@ -68,7 +68,7 @@ test "a read ignores a query and a condition" {
 
 test "a refused query leaves its key free" {
   with_full_circuit((ann, _) => {
-    keyed = ann.with_header("idempotency-key", "k2")
+    keyed = with_key(ann, "k2")
     expect keyed.post("/repatch?preview=true", strike).status() == 400
     saved = keyed.post("/repatch", strike)
     expect saved.status() == 200 and saved.int_at("removed") == 1
@@ -95,7 +95,7 @@ test "every route that writes refuses any query or condition, and saves nothing,
     sam = join("sam", "stagehand")
     for at, write in writes() {
       (allowed, barred) = if write.is_for_house { (house(), ann) } else { (ann, sam) }
-      keyed = allowed.with_header("idempotency-key", "k{at}")
+      keyed = with_key(allowed, "k{at}")
       before = stored_rows()
       expect write.send(anonymous(), extra).status() == 401
       expect write.send(barred, extra).status() == 403

@@ -1,8 +1,8 @@
 import tasks
-import server/scenarios { TestClient, anonymous, kill, main_host, start, wait }
+import server/scenarios { TestClient, anonymous, main_host, wait }
 import ./bodies { group, light, placing }
 import ./replies { places, sheet_text, told }
-import ./venue { house, join, with_spare_power }
+import ./venue { house, join, restart_after, with_key, with_spare_power }
 
 with scenarios
 
@@ -23,7 +23,7 @@ fn three_lights() -> Text {
 
 test "a preview shows the places, and the real request may use the same key" {
   with_spare_power(ann => {
-    keyed = ann.with_header("idempotency-key", "k")
+    keyed = with_key(ann, "k")
     expect preview_then_save(keyed, three_lights()) == 200
     expect places() == "q 1/1-10 a, rig 1/11-20 a, r 1/21-30 b, spot 1/31-40 b, p 1/41-52 c"
 
@@ -31,10 +31,7 @@ test "a preview shows the places, and the real request may use the same key" {
     expect told(keyed.post("/repatch/preview", three_lights()))
       == "409: name_taken p, name_taken q, name_taken r"
     expect keyed.post("/repatch/preview", `{}`).status() == 200
-    expect ann.with_header("idempotency-key", "k".repeat(5000))
-        .post("/repatch/preview", `{}`)
-        .status()
-      == 200
+    expect with_key(ann, "k".repeat(5000)).post("/repatch/preview", `{}`).status() == 200
   })
 }
 
@@ -103,8 +100,7 @@ test "a preview reserves nothing from someone who saves at the same moment, and 
 
     expect previewed is "+1 ~0 -0: p 2/1-300 c" | "409: no_address p, no_power p"
     expect saved == "+1 ~0 -0: q 2/1-300 c"
-    kill()
-    start([])
+    restart_after(:kill)
     expect places() == "rig 1/11-20 a, spot 1/31-40 b, q 2/1-300 c"
   })
 }

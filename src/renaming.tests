@@ -1,8 +1,8 @@
 import tasks
-import server/scenarios { Reply, TestClient, anonymous, kill, start }
+import server/scenarios { anonymous }
 import ./bodies { spot }
 import ./replies { places, sheet_text, told }
-import ./venue { house, join, rename, with_full_circuit }
+import ./venue { house, join, rename, restart_after, with_full_circuit, with_key }
 
 with scenarios
 
@@ -20,8 +20,7 @@ test "a fixture that its owner or house staff rename changes in nothing else, ow
       expect ann.get("/fixtures/spot").status() == 404
       expect places() == "rig 1/11-20 a, ann-spot 1/31-40 a, wash 1/41-50 a"
       expect ann.get("/sheet").int_at("circuits.0.load_watts") == 2000
-      kill()
-      start([])
+      restart_after(:kill)
     }
 
     expect ann.patch("/fixtures/ann-spot", `{"address":1}`).status() == 200
@@ -105,7 +104,7 @@ test "a rename takes a fixture that's there and a good name, and a change still 
 
 test "a retry gets the first reply, and doesn't rename the fixture that has the old name now" {
   with_full_circuit((ann, _) => {
-    keyed = ann.with_header("idempotency-key", "k")
+    keyed = with_key(ann, "k")
     first = rename(keyed, "spot", "ann-spot")
     expect first.status() == 200 and rename(ann, "wash", "spot").status() == 200
     again = rename(keyed, "spot", "ann-spot")

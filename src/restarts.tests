@@ -1,11 +1,9 @@
 // A change that was acknowledged is never lost. main.tests tries that for a repatch, and these try
 // it for each of the other writes.
 import json { Json }
-import server/scenarios {
-  DiskFault, TestClient, as_user, kill, main_host, power_loss, set_disk_fault, start, wait,
-}
+import server/scenarios { DiskFault, TestClient, as_user, main_host, set_disk_fault, start, wait }
 import ./bodies { spot }
-import ./venue { house, join, with_circuits }
+import ./venue { Crash, house, join, restart_after, with_circuits, with_token }
 
 with scenarios
 
@@ -48,8 +46,7 @@ test "whatever fails, each kind of write outlasts a power loss once it's acknowl
     expect summary(ann) == before
 
     reply = simulate(() => house().call(method, path, body))
-    power_loss()
-    start([])
+    restart_after(:power_loss)
     if reply.end is :status(200 | 201 | 204) {
       expect summary(ann) == after
       if reply.contains(`"token"`) {
@@ -67,26 +64,21 @@ test "whatever fails, each kind of write outlasts a power loss once it's acknowl
 }
 
 test "after a restart, only a member's latest token works, and their fixtures are still theirs" {
-  is_power_loss = each(false, true)
+  crash = each(Crash.all)
   with_circuits(() => {
     first = join("ann", "visitor")
     expect first.post("/fixtures", spot("a", 1)).status() == 201
     second = as_user("ann").with_login(house().post("/crew/ann/token", ""))
     expect house().delete("/crew/ann/token").status() == 204
-    restart(is_power_loss)
+    restart_after(crash)
     for ended in [first, second] { expect ended.delete("/fixtures/a").status() == 401 }
     expect house().post("/crew", `{"name":"ann","role":"visitor"}`).status() == 409
 
     third = as_user("ann").with_login(house().post("/crew/ann/token", ""))
-    restart(is_power_loss)
+    restart_after(crash)
     for ended in [first, second] { expect ended.delete("/fixtures/a").status() == 401 }
     expect third.delete("/fixtures/a").status() == 204
   })
-}
-
-fn restart(is_power_loss: Bool) {
-  if is_power_loss { power_loss() } else { kill() }
-  start([])
 }
 
 test "a token can be revoked while the disk is full" {
@@ -97,7 +89,7 @@ test "a token can be revoked while the disk is full" {
     main_host().edit_disk(disk => { disk.free_bytes = 0 })
     expect ann.post("/fixtures", spot("a", 1)).status() == 507
     expect house().delete("/crew/ann/token").status() == 204
-    restart(true)
+    restart_after(:power_loss)
     expect summary(ann) == "a1=1000 a2=1000 ann:revoked 401"
   })
 }
@@ -123,7 +115,7 @@ test "house staff who are dropped from HOUSE_TOKENS are shut out, and their rig 
     expect house().post("/fixtures", spot("a", 1)).status() == 201
     start(["HOUSE_TOKENS=ida:[REDACTED]"])
     expect house().get("/sheet").status() == 401
-    ida = as_user("ida").with_header("authorization", "Bearer [REDACTED]")
+    ida = with_token("ida", "[REDACTED]")
     expect ida.patch("/fixtures/a", `{"address":5}`).text_at("owner") == "house:hal"
   })
 }

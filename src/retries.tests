@@ -1,15 +1,15 @@
 // Only a success is kept for a retry, and it's never saved again while its key lasts.
 import tasks
-import server/scenarios { as_user, power_loss, start, stored_rows, wait }
+import server/scenarios { as_user, stored_rows, wait }
 import ./each_write { writes }
 import ./replies { places, told }
-import ./venue { house, rename, with_full_circuit }
+import ./venue { house, rename, restart_after, with_full_circuit, with_key }
 
 with scenarios
 
 test "a refusal's retry is judged afresh, and once it succeeds, that reply is kept" {
   with_full_circuit((ann, _) => {
-    keyed = ann.with_header("idempotency-key", "k1")
+    keyed = with_key(ann, "k1")
     expect told(rename(keyed, "spot", "wash")) == "409: name_taken wash"
 
     expect rename(ann, "wash", "w2").status() == 200
@@ -27,7 +27,7 @@ test "no kind of refusal uses up its key" {
   (name, to, status) =
     each(("spot", "BAD", 400), ("rig", "x", 403), ("ghost", "x", 404), ("spot", "wash", 409))
   with_full_circuit((ann, _) => {
-    keyed = ann.with_header("idempotency-key", "k")
+    keyed = with_key(ann, "k")
     expect rename(keyed, name, to).status() == status
     expect keyed.delete("/fixtures/wash").status() == 204
   })
@@ -37,7 +37,7 @@ test "no kind of refusal uses up its key" {
 test "no route saves a retry again, whether it's sent at once, or after a power loss and hours" {
   with_full_circuit((_, _) => {
     for at, write in writes() {
-      keyed = house().with_header("idempotency-key", "k{at}")
+      keyed = with_key(house(), "k{at}")
       replies = tasks.map_index(3, _ => write.send(keyed)).sorted_by(reply => reply.status())
       first = replies[0]
       expect first.status() is 200 | 201 | 204
@@ -50,12 +50,11 @@ test "no route saves a retry again, whether it's sent at once, or after a power 
       }
     }
 
-    power_loss()
-    start([])
+    restart_after(:power_loss)
     wait(23h)
     before = stored_rows()
     for at, write in writes() {
-      _ = write.send(house().with_header("idempotency-key", "k{at}"))
+      _ = write.send(with_key(house(), "k{at}"))
       expect stored_rows() == before
     }
   })
@@ -64,7 +63,7 @@ test "no route saves a retry again, whether it's sent at once, or after a power 
 // README.md's advice on memory only allows for one day's keys.
 test "a key takes no room once its day is over" {
   with_full_circuit((ann, _) => {
-    expect rename(ann.with_header("idempotency-key", "k"), "spot", "key").status() == 200
+    expect rename(with_key(ann, "k"), "spot", "key").status() == 200
     expect stored_rows("kit_keys_used").size == 1
     wait(24h + 10m)
     expect stored_rows("kit_keys_used").is_empty()
@@ -73,7 +72,7 @@ test "a key takes no room once its day is over" {
 
 test "a key that has been used can't be used for a different request" {
   with_full_circuit((ann, _) => {
-    keyed = ann.with_header("idempotency-key", "k")
+    keyed = with_key(ann, "k")
     expect keyed.patch("/fixtures/spot", `{"address":100}`).status() == 200
     reuses = [keyed.patch("/fixtures/spot", `{"address":200}`), keyed.delete("/fixtures/wash")]
     for reply in reuses {
@@ -87,12 +86,12 @@ test "a key that has been used can't be used for a different request" {
 test "a key belongs to a person, so a retry with their new token gets the first reply" {
   move = `{"address":100}`
   with_full_circuit((ann, _) => {
-    old_token = ann.with_header("idempotency-key", "k")
+    old_token = with_key(ann, "k")
     first = old_token.patch("/fixtures/spot", move)
     expect first.status() == 200
     expect house().patch("/fixtures/spot", `{"address":200}`).status() == 200
     replaced = as_user("ann").with_login(house().post("/crew/ann/token", ""))
-    new_token = replaced.with_header("idempotency-key", "k")
+    new_token = with_key(replaced, "k")
 
     expect old_token.patch("/fixtures/spot", move).status() == 401
     again = new_token.patch("/fixtures/spot", move)

@@ -8,15 +8,22 @@ import ./main
 
 pub const house_token = "a-token-for-the-house-staff"
 
-// Hal, of the house staff.
-pub fn house() -> TestClient {
-  as_user("hal").with_header("authorization", "Bearer {house_token}")
+pub fn with_token(name: Str, token: Str) -> TestClient {
+  as_user(name).with_header("authorization", "Bearer {token}")
 }
+
+// Hal, of the house staff.
+pub fn house() -> TestClient { with_token("hal", house_token) }
 
 // Has house staff add someone to the crew, and returns a client with their token.
 pub fn join(name: Str, role: Str) -> TestClient {
   added = house().post("/crew", json.object().put("name", name).put("role", role).finish())
   as_user(name).with_login(added)
+}
+
+// The same client, with a key that lets their writes be retried.
+pub fn with_key(client: TestClient, key: Str) -> TestClient {
+  client.with_header("idempotency-key", key)
 }
 
 pub fn set_limit(circuit: Str, watts: Int) -> Reply {
@@ -25,6 +32,18 @@ pub fn set_limit(circuit: Str, watts: Int) -> Reply {
 
 pub fn rename(client: TestClient, name: Str, to: Str) -> Reply {
   client.post("/fixtures/{name}/rename", json.object().put("to", to).finish())
+}
+
+// A power loss also loses what wasn't synced to the disk.
+pub type Crash = kill | power_loss
+
+pub fn restart_after(crash: Crash) {
+  match crash {
+    :kill => scenarios.kill()
+    :power_loss => scenarios.power_loss()
+  }
+
+  scenarios.start([])
 }
 
 // The server has no data.
