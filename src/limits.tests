@@ -1,9 +1,9 @@
-// Each limit in NOTES.md, tried from both sides. The scripts in test/ try the quotas.
-import json
-import server/scenarios { wait }
+// Each limit in NOTES.md, tried from both sides. retries.tests tries the limits on keys, and the
+// scripts in test/ try the quotas.
+import server/scenarios
 import ./bodies { group, light, placing, repatch_of, spot }
 import ./replies { sheet_text }
-import ./venue { house, join, restart_after, with_circuits, with_key }
+import ./venue { house, join, with_circuits }
 
 with scenarios
 
@@ -66,39 +66,5 @@ test "a repatch may have 8 MiB, and any other body 64 KiB" {
     padded = body + " ".repeat(limit - body.size)
     expect house().post(path, padded + " ").status() == 413
     expect house().post(path, padded).status() == status
-  })
-}
-
-test "an idempotency key lasts a day" {
-  (later, status) = each((23h, 201), (25h, 409))
-  with_circuits(() => {
-    ann = with_key(join("ann", "visitor"), "k")
-    expect ann.post("/fixtures", spot("a", 1)).status() == 201
-    wait(later)
-    expect ann.post("/fixtures", spot("a", 1)).status() == status
-  })
-}
-
-test "a retry gets a reply of up to 1,024 bytes again, and never places again" {
-  (size, status) = each((1024, 200), (1025, 409))
-  lights = List.filled_by(12, at => light("{at}", 1, 0))
-  padded = lights + [light("z".repeat(size - 966), 1, 0)]
-  body = placing([group([1], ["a1"], add: padded)])
-  with_circuits(() => {
-    ann = with_key(join("ann", "visitor"), "k")
-    first = ann.post("/repatch", body)
-    expect first.status() == 200 and first.body.size == size
-
-    // With the lights gone, a retry that ran would bring them back.
-    names = json.parse(first.body).at("placed").items().map(it => it.at("name").text())
-    expect house().post("/repatch", repatch_of(remove: names)).status() == 200
-    restart_after(:kill)
-    again = ann.post("/repatch", body)
-    expect again.status() == status and ann.get("/sheet").int_at("fixtures.size") == 0
-    expect if status == 200 {
-      again.body == first.body
-    } else {
-      again.text_at("error") == "already_done"
-    }
   })
 }

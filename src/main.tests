@@ -1,12 +1,14 @@
-// Tests of the whole server: people who save at once, crashes, and who may use each route.
+// Tests of the whole server: people who save at once, and who may use each route.
 import json
 import tasks
 import server/access_test { Customer }
 import server/request_search
-import server/scenarios { Reply, TestClient, as_user, wait }
+import server/scenarios { TestClient, as_user, wait }
 import ./bodies { group, light, placing, repatch_of, spot }
-import ./replies { sheet_text, told }
-import ./venue { house, join, restart_after, set_limit, with_circuits, with_full_circuit, with_key }
+import ./replies { sheet_text }
+import ./venue {
+  house, join, set_limit, swap_and_strike, with_circuits, with_full_circuit, with_three_spots,
+}
 
 with scenarios
 
@@ -123,65 +125,13 @@ test "a request that's still on its way when its token is revoked or replaced sa
   })
 }
 
-fn add_three(client: TestClient) {
-  added = [spot("a", 1), spot("b", 11), spot("c", 21, "a2")]
-  expect client.post("/repatch", repatch_of(add: added)).status() == 200
-}
-
-fn swap_and_strike(client: TestClient) -> Reply {
-  body = `{"change":[{"name":"a","address":11},{"name":"b","address":1}],"remove":["c"]}`
-  with_key(client, "k").post("/repatch", body)
-}
-
 test "a reader sees all of a repatch or none of it" {
-  with_circuits(() => {
-    (ann, sam) = (join("ann", "visitor"), join("sam", "stagehand"))
-    add_three(ann)
+  with_three_spots(ann => {
+    sam = join("sam", "stagehand")
     before = sheet_text()
     (_, seen) =
       simulate(only: [], () => tasks.all(() => swap_and_strike(ann), () => sam.get("/sheet")))
     expect seen.body == before or seen.body == sheet_text()
-  })
-}
-
-// This runs with a crash, a power loss, a full disk or a failed sync at each write in turn.
-test "whatever fails, a repatch is saved whole or not at all, and is kept once it's acknowledged" {
-  with_circuits(() => {
-    ann = join("ann", "visitor")
-    add_three(ann)
-    before = sheet_text()
-    reply = simulate(() => swap_and_strike(ann))
-    survived = sheet_text()
-
-    // A client that got no reply can't tell what happened, so it tries again with the same key.
-    expect swap_and_strike(ann).status() == 200
-    restart_after(:power_loss)
-    after = ann.get("/sheet")
-    expect after.int_at("fixtures.size") == 2 and after.text_at("fixtures.0.name") == "b"
-    expect survived == after.body or (survived == before and reply.end is not :status(200))
-  })
-}
-
-test "whatever fails, a placing is saved whole or not at all, and a retry never places again" {
-  body = placing([group([2], ["a2"], ["a"], [light("d", 10, 0)])])
-  with_circuits(() => {
-    ann = join("ann", "visitor")
-    add_three(ann)
-    (before, keyed) = (sheet_text(), with_key(ann, "k"))
-    reply = simulate(() => keyed.post("/repatch", body))
-    restart_after(:power_loss)
-    survived = sheet_text()
-    expect told(keyed.post("/repatch", body)) == "+1 ~1 -0: a 2/1-10 a2, d 2/11-20 a2"
-    expect survived == sheet_text() or (survived == before and reply.end is not :status(200))
-  })
-}
-
-test "a visitor who shares a name with house staff doesn't share their idempotency keys" {
-  with_circuits(() => {
-    (staff, visitor) = (house(), join("hal", "visitor"))
-    for (client, status) in [(staff, 201), (visitor, 409)] {
-      expect with_key(client, "k").post("/fixtures", spot("a", 1)).status() == status
-    }
   })
 }
 

@@ -2,19 +2,15 @@ import tasks
 import server/scenarios { anonymous }
 import ./bodies { group, light, placing, repatch_of, spot, with_field }
 import ./replies { places, sheet_text, told }
-import ./venue { house, join, with_full_circuit, with_key, with_spare_power }
+import ./venue { house, join, with_full_circuit, with_spare_power }
 
 with scenarios
 
-test "lights fill the gaps, the heaviest gets power first, and a retry places nothing more" {
+test "lights fill the gaps, and the heaviest gets power first" {
   add = [light("p", 12, 600), light("q", 10, 1000), light("r", 10, 1500)]
   body = placing([group([1], ["a", "b", "c"], add: add)])
   with_spare_power(ann => {
-    keyed = with_key(ann, "k")
-    first = keyed.post("/repatch", body)
-    expect told(first) == "+3 ~0 -0: p 1/41-52 c, q 1/1-10 a, r 1/21-30 b"
-    again = keyed.post("/repatch", body)
-    expect again.status() == 200 and again.body == first.body
+    expect told(ann.post("/repatch", body)) == "+3 ~0 -0: p 1/41-52 c, q 1/1-10 a, r 1/21-30 b"
     expect places() == "q 1/1-10 a, rig 1/11-20 a, r 1/21-30 b, spot 1/31-40 b, p 1/41-52 c"
   })
 }

@@ -66,15 +66,6 @@ test "a read ignores a query and a condition" {
   })
 }
 
-test "a refused query leaves its key free" {
-  with_full_circuit((ann, _) => {
-    keyed = with_key(ann, "k2")
-    expect keyed.post("/repatch?preview=true", strike).status() == 400
-    saved = keyed.post("/repatch", strike)
-    expect saved.status() == 200 and saved.int_at("removed") == 1
-  })
-}
-
 test "every route that writes refuses any query or condition, and saves nothing, not even a key" {
   set_time_limit(120s)
   queries = ["x=1", "x", "x=", "=", "&", "?", "%20", "a=1&a=2"].map(text => Extra.query(text))

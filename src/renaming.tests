@@ -2,7 +2,7 @@ import tasks
 import server/scenarios { anonymous }
 import ./bodies { spot }
 import ./replies { places, sheet_text, told }
-import ./venue { house, join, rename, restart_after, with_full_circuit, with_key }
+import ./venue { house, join, rename, restart_after, with_full_circuit }
 
 with scenarios
 
@@ -99,17 +99,6 @@ test "a rename takes a fixture that's there and a good name, and a change still 
     expect ann.post("/repatch", `{"change":[{"name":"spot","to":"x"}]}`).status() == 400
     expect sheet_text() == before
     expect rename(ann, "spot", "z".repeat(64)).status() == 200
-  })
-}
-
-test "a retry gets the first reply, and doesn't rename the fixture that has the old name now" {
-  with_full_circuit((ann, _) => {
-    keyed = with_key(ann, "k")
-    first = rename(keyed, "spot", "ann-spot")
-    expect first.status() == 200 and rename(ann, "wash", "spot").status() == 200
-    again = rename(keyed, "spot", "ann-spot")
-    expect again.status() == 200 and again.body == first.body
-    expect places() == "rig 1/11-20 a, ann-spot 1/31-40 a, spot 1/41-50 a"
   })
 }
 

@@ -1,11 +1,43 @@
-// A change that was acknowledged is never lost. main.tests tries that for a repatch, and these try
-// it for each of the other writes.
+// Crashes, failing disks and restarts, on any route. A change that was acknowledged is never lost,
+// and none is ever half saved.
 import json { Json }
 import server/scenarios { DiskFault, TestClient, as_user, main_host, set_disk_fault, start, wait }
-import ./bodies { spot }
-import ./venue { Crash, house, join, restart_after, with_circuits, with_token }
+import ./bodies { group, light, placing, spot }
+import ./replies { sheet_text, told }
+import ./venue {
+  Crash, house, join, restart_after, swap_and_strike, with_circuits, with_key, with_three_spots,
+  with_token,
+}
 
 with scenarios
+
+// A simulation runs with a crash, a power loss, a full disk or a failed sync at each write in turn.
+test "whatever fails, a repatch is saved whole or not at all, and is kept once it's acknowledged" {
+  with_three_spots(ann => {
+    before = sheet_text()
+    reply = simulate(() => swap_and_strike(ann))
+    survived = sheet_text()
+
+    // A client that got no reply can't tell what happened, so it tries again with the same key.
+    expect swap_and_strike(ann).status() == 200
+    restart_after(:power_loss)
+    after = ann.get("/sheet")
+    expect after.int_at("fixtures.size") == 2 and after.text_at("fixtures.0.name") == "b"
+    expect survived == after.body or (survived == before and reply.end is not :status(200))
+  })
+}
+
+test "whatever fails, a placing is saved whole or not at all, and a retry never places again" {
+  body = placing([group([2], ["a2"], ["a"], [light("d", 10, 0)])])
+  with_three_spots(ann => {
+    (before, keyed) = (sheet_text(), with_key(ann, "k"))
+    reply = simulate(() => keyed.post("/repatch", body))
+    restart_after(:power_loss)
+    survived = sheet_text()
+    expect told(keyed.post("/repatch", body)) == "+1 ~1 -0: a 2/1-10 a2, d 2/11-20 a2"
+    expect survived == sheet_text() or (survived == before and reply.end is not :status(200))
+  })
+}
 
 data Circuit is Json { name: Text, limit_watts: Int }
 data Fixture is Json { name: Text, address: Int, locked: Bool }
@@ -23,7 +55,6 @@ fn summary(ann: TestClient) -> Text {
   "{parts.join(" ")} {ann.get("/sheet").status()}"
 }
 
-// This runs with a crash, a power loss, a full disk or a failed sync at each write in turn.
 test "whatever fails, each kind of write outlasts a power loss once it's acknowledged" {
   set_time_limit(5m)
   before = "a1=1000 a2=1000 a@1 ann 200"

@@ -3,7 +3,7 @@
 // comes back.
 import json
 import server/scenarios { Reply, TestClient, as_user }
-import ./bodies { spot }
+import ./bodies { repatch_of, spot }
 import ./main
 
 pub const house_token = "a-token-for-the-house-staff"
@@ -85,4 +85,20 @@ pub fn with_full_circuit(scene: fn(TestClient, TestClient)) {
     expect ann.post("/fixtures", spot("wash", 41, "a", 400)).status() == 201
     scene(ann, join("bo", "visitor"))
   })
+}
+
+// Ann has "a" at address 1 and "b" at 11, both on "a1", and "c" at 21 on "a2".
+pub fn with_three_spots(scene: fn(TestClient)) {
+  with_circuits(() => {
+    ann = join("ann", "visitor")
+    added = [spot("a", 1), spot("b", 11), spot("c", 21, "a2")]
+    expect ann.post("/repatch", repatch_of(add: added)).status() == 200
+    scene(ann)
+  })
+}
+
+// One repatch that touches each of those three. It can be retried.
+pub fn swap_and_strike(client: TestClient) -> Reply {
+  body = `{"change":[{"name":"a","address":11},{"name":"b","address":1}],"remove":["c"]}`
+  with_key(client, "k").post("/repatch", body)
 }
