@@ -64,6 +64,12 @@ pub fn repatch_of(
 // A repatch that has only these groups.
 pub fn placing(groups: [Text]) -> Text { json.object().raw_list("place", groups).finish() }
 
+// These find places in `venue.with_spare_power`, though not in the order that they're listed.
+pub fn three_lights() -> Text {
+  add = [light("p", 12, 600), light("q", 10, 1000), light("r", 10, 1500)]
+  placing([group([1], ["a", "b", "c"], add: add)])
+}
+
 // Spoils a good body with one more field. `value` is JSON.
 pub fn with_field(body: Str, name: Str, value: Str) -> Text {
   var tree = json.decode<json.Tree>(body)

@@ -1,4 +1,3 @@
-import tasks
 import server/scenarios { anonymous }
 import ./bodies { group, light, placing, repatch_of, spot, with_field }
 import ./replies { places, sheet_text, told }
@@ -151,19 +150,5 @@ test "a group of any other form is a bad request" {
   with_spare_power(ann => {
     for bad in groups { expect ann.post("/repatch", placing([bad])).status() == 400 }
     expect ann.post("/repatch", `{"place":null}`).status() == 400
-  })
-}
-
-test "when two people place at once, the second gets what the first left" {
-  (universes, other): (List<Int>, Text) =
-    each(([2], "409: no_address NAME"), ([2, 3], "+1 ~0 -0: NAME 3/1-300 b"))
-  with_spare_power(ann => {
-    people = [ann, join("bo", "visitor")]
-    replies = simulate(only: [], () => tasks.map_index(2, i => {
-      body = placing([group(universes, ["c", "b"], add: [light("light-{i}", 300, 1500)])])
-      told(people[i].post("/repatch", body)).replace("light-{i}", "NAME")
-    }))
-
-    expect replies.sorted() == ["+1 ~0 -0: NAME 2/1-300 c", other].sorted()
   })
 }

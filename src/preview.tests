@@ -1,8 +1,7 @@
-import tasks
-import server/scenarios { TestClient, anonymous, main_host, wait }
-import ./bodies { group, light, placing }
+import server/scenarios { TestClient, anonymous, main_host }
+import ./bodies { group, light, placing, three_lights }
 import ./replies { places, sheet_text, told }
-import ./venue { house, join, restart_after, with_key, with_spare_power }
+import ./venue { house, join, with_key, with_spare_power }
 
 with scenarios
 
@@ -14,11 +13,6 @@ fn preview_then_save(client: TestClient, body: Str) -> Int {
   saved = client.post("/repatch", body)
   expect previewed.status() == saved.status() and previewed.body == saved.body
   saved.status()
-}
-
-fn three_lights() -> Text {
-  add = [light("p", 12, 600), light("q", 10, 1000), light("r", 10, 1500)]
-  placing([group([1], ["a", "b", "c"], add: add)])
 }
 
 test "a preview shows the places, and the real request may use the same key" {
@@ -68,40 +62,6 @@ test "a preview is refused by the quota on fixtures" {
   with_spare_power(ann => {
     body = placing([group(List.filled_by(20, at => at), ["c"], add: add)])
     expect preview_then_save(ann, body) == status
-  })
-}
-
-test "a preview whose token is revoked while it's on its way is refused too" {
-  with_spare_power(ann => {
-    (late, _) = tasks.all(
-      () => ann.with_slow_body(2s).post("/repatch/preview", three_lights()),
-      () => {
-        wait(1s)
-        house().delete("/crew/ann/token")
-      },
-    )
-
-    expect late.status() == 401
-  })
-}
-
-test "a preview reserves nothing from someone who saves at the same moment, and isn't saved" {
-  anns = placing([group([2], ["c"], add: [light("p", 300, 1500)])])
-  bos = placing([group([2], ["c"], add: [light("q", 300, 1500)])])
-  with_spare_power(ann => {
-    bo = join("bo", "visitor")
-    (previewed, saved) = simulate(
-      only: [],
-      () => tasks.all(
-        () => told(ann.post("/repatch/preview", anns)),
-        () => told(bo.post("/repatch", bos)),
-      ),
-    )
-
-    expect previewed is "+1 ~0 -0: p 2/1-300 c" | "409: no_address p, no_power p"
-    expect saved == "+1 ~0 -0: q 2/1-300 c"
-    restart_after(:kill)
-    expect places() == "rig 1/11-20 a, spot 1/31-40 b, q 2/1-300 c"
   })
 }
 

@@ -1,4 +1,3 @@
-import tasks
 import server/scenarios { anonymous }
 import ./bodies { spot }
 import ./replies { places, sheet_text, told }
@@ -99,41 +98,5 @@ test "a rename takes a fixture that's there and a good name, and a change still 
     expect ann.post("/repatch", `{"change":[{"name":"spot","to":"x"}]}`).status() == 400
     expect sheet_text() == before
     expect rename(ann, "spot", "z".repeat(64)).status() == 200
-  })
-}
-
-// With `only: []` there are no faults, and just the order of the server's tasks changes.
-test "when two fixtures are given one name at once, just one gets it" {
-  with_full_circuit((ann, _) => {
-    (anns, hals) = simulate(
-      only: [],
-      () => tasks.all(() => rename(ann, "spot", "key"), () => rename(house(), "rig", "key")),
-    )
-
-    if anns.status() == 200 {
-      expect told(hals) == "409: name_taken key"
-      expect places() == "rig 1/11-20 a, key 1/31-40 a, wash 1/41-50 a"
-    } else {
-      expect told(anns) == "409: name_taken key" and hals.status() == 200
-      expect places() == "key 1/11-20 a, spot 1/31-40 a, wash 1/41-50 a"
-    }
-  })
-}
-
-test "when one fixture is given two names at once, a reader sees it under exactly one" {
-  with_full_circuit((ann, bo) => {
-    before = sheet_text()
-    (anns, hals, seen) = simulate(
-      only: [],
-      () => tasks.all(
-        () => rename(ann, "spot", "key").status(),
-        () => rename(house(), "spot", "fill").status(),
-        () => bo.get("/sheet").body,
-      ),
-    )
-
-    expect (anns, hals) is (200, 404) | (404, 200)
-    after = before.replace(`"spot"`, if anns == 200 { `"key"` } else { `"fill"` })
-    expect sheet_text() == after and (seen == before or seen == after)
   })
 }

@@ -2,7 +2,7 @@
 import json
 import tasks
 import server/scenarios { as_user, stored_rows, wait }
-import ./bodies { group, light, placing, repatch_of, spot }
+import ./bodies { group, light, placing, repatch_of, spot, three_lights }
 import ./each_write { strike, writes }
 import ./replies { places, told }
 import ./venue {
@@ -115,8 +115,7 @@ test "a retry gets the first reply, and doesn't rename the fixture that has the 
 }
 
 test "a placing's retry gets the first reply, and places nothing more" {
-  add = [light("p", 12, 600), light("q", 10, 1000), light("r", 10, 1500)]
-  body = placing([group([1], ["a", "b", "c"], add: add)])
+  body = three_lights()
   with_spare_power(ann => {
     keyed = with_key(ann, "k")
     first = keyed.post("/repatch", body)
