@@ -9,7 +9,8 @@ import ./venue { house, join, set_limit, with_circuits, with_full_circuit }
 
 with scenarios
 
-fn preview_and_save(client: TestClient, body: Str) {
+// The searches below learn how to call a route from the requests that they've seen it accept.
+fn show_both_repatch_routes(client: TestClient, body: Str) {
   for path in ["/repatch/preview", "/repatch"] { expect client.post(path, body).status() == 200 }
 }
 
@@ -25,16 +26,16 @@ fn set_up_tour(name: Str) -> Customer {
   expect visitor.post("/fixtures", spot("{name}-1", 1, name, universe: universe)).status() == 201
   expect visitor.patch("/fixtures/{name}-1", `{"address":2}`).status() == 200
   added = repatch_of(add: [spot("{name}-2", 21, name, universe: universe)])
-  preview_and_save(visitor, added)
+  show_both_repatch_routes(visitor, added)
   _ = visitor.post("/fixtures", spot("{name}-3", 41, name, watts: 0, universe: universe))
   moved = json.object().put("name", "{name}-1").put("address", 41).finish()
-  preview_and_save(visitor, repatch_of(change: [moved], remove: ["{name}-3"]))
+  show_both_repatch_routes(visitor, repatch_of(change: [moved], remove: ["{name}-3"]))
   expect house().patch("/fixtures/{name}-2", `{"locked":true}`).status() == 200
   rig = spot("{name}-rig", 61, name, watts: 0, universe: universe, locked: true)
   expect house().post("/fixtures", rig).status() == 201
   lights = [light("{name}-4", 10, 0, 81, locked: true), light("{name}-5", 10, 0)]
   truss = group([universe], [name], ["{name}-1", "{name}-2"], lights)
-  preview_and_save(house(), placing([truss]))
+  show_both_repatch_routes(house(), placing([truss]))
   renamed = json.object().put("to", "{name}-6").finish()
   expect visitor.post("/fixtures/{name}-1/rename", renamed).status() == 200
 

@@ -5,20 +5,19 @@ import ./venue { house, join, with_key, with_spare_power }
 
 with scenarios
 
-// Previews the repatch and then sends it, and returns the status that both got.
-fn preview_then_save(client: TestClient, body: Str) -> Int {
+// Previews the repatch, which has to change nothing, and then sends it. Both get the same reply.
+fn expect_faithful_preview(client: TestClient, body: Str, status: Int) {
   before = sheet_text()
   previewed = client.post("/repatch/preview", body)
   expect sheet_text() == before
   saved = client.post("/repatch", body)
-  expect previewed.status() == saved.status() and previewed.body == saved.body
-  saved.status()
+  expect previewed.status() == status and saved.status() == status and previewed.body == saved.body
 }
 
 test "a preview shows the places, and the real request may use the same key" {
   with_spare_power(ann => {
     keyed = with_key(ann, "k")
-    expect preview_then_save(keyed, three_lights()) == 200
+    expect_faithful_preview(keyed, three_lights(), 200)
     expect places() == "q 1/1-10 a, rig 1/11-20 a, r 1/21-30 b, spot 1/31-40 b, p 1/41-52 c"
 
     // Now that the key is in use, a preview still isn't taken for a retry or a reuse.
@@ -43,16 +42,16 @@ test "a preview gets the same reply as any repatch" {
     (`{}` + " ".repeat((8 << 20) - 1), 413),
   )
 
-  with_spare_power(ann => { expect preview_then_save(ann, body) == status })
+  with_spare_power(ann => { expect_faithful_preview(ann, body, status) })
 }
 
 test "a preview refuses the same people" {
   body = placing([group([2], ["c"], move: ["rig", "spot"])])
   with_spare_power(_ => {
-    expect preview_then_save(join("bo", "visitor"), body) == 403
-    expect preview_then_save(join("sam", "stagehand"), body) == 403
-    expect preview_then_save(anonymous(), body) == 401
-    expect preview_then_save(house(), body) == 200
+    expect_faithful_preview(join("bo", "visitor"), body, 403)
+    expect_faithful_preview(join("sam", "stagehand"), body, 403)
+    expect_faithful_preview(anonymous(), body, 401)
+    expect_faithful_preview(house(), body, 200)
   })
 }
 
@@ -61,7 +60,7 @@ test "a preview is refused by the quota on fixtures" {
   add = List.filled_by(count, at => light("{at}", 1, 0))
   with_spare_power(ann => {
     body = placing([group(List.filled_by(20, at => at), ["c"], add: add)])
-    expect preview_then_save(ann, body) == status
+    expect_faithful_preview(ann, body, status)
   })
 }
 

@@ -126,13 +126,19 @@ test "a placing's retry gets the first reply, and places nothing more" {
   })
 }
 
+fn thirteen_lights(last_name: Str) -> Text {
+  lights = List.filled_by(12, at => light("{at}", 1, 0)) + [light(last_name, 1, 0)]
+  placing([group([1], ["a1"], add: lights)])
+}
+
 test "a retry gets a reply of up to 1,024 bytes again, and never places again" {
   (size, status) = each((1024, 200), (1025, 409))
-  lights = List.filled_by(12, at => light("{at}", 1, 0))
-  padded = lights + [light("z".repeat(size - 966), 1, 0)]
-  body = placing([group([1], ["a1"], add: padded)])
   with_circuits(() => {
     ann = with_key(join("ann", "visitor"), "k")
+
+    // The reply names each light once, so a longer name makes up the bytes that it's short of.
+    missing = size - ann.post("/repatch/preview", thirteen_lights("z")).body.size
+    body = thirteen_lights("z" + "z".repeat(missing))
     first = ann.post("/repatch", body)
     expect first.status() == 200 and first.body.size == size
 
