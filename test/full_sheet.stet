@@ -1,50 +1,21 @@
 // Takes the built server to its limits, with real sockets and files: a full sheet with the longest
 // names, the largest repatches and placings, renames, a crowd that saves at once, and a kill.
-import exec
 import json { Json }
-import settings
 import tasks
 import web
+import ./built {
+  Fixture, Group, Light, Move, Repatch, check_status, client, house_token, join, kill, long_name,
+  repatch, send, start, stop,
+}
 
-const house_token: Literal = "a-token-for-the-house-staff"
 const fixture_count = 10_000
 const circuit_count = 10_000
-
-data Move is Json { name: Text, universe: Int, address: Int }
-
-data Repatch is Json {
-  add: List<Fixture> = [],
-  change: List<Move> = [],
-  remove: List<Text> = [],
-  place: List<Group> = [],
-}
-
-data Light is Json { name: Text, model: Text, channels: Int, watts: Int, address: Int? = none }
-
-data Group is Json {
-  universes: List<Int>,
-  circuits: List<Text>,
-  move: List<Text> = [],
-  add: List<Light> = [],
-}
 
 data Refusal is Json { conflicts: List<json.RawJson> }
 data Sheet is Json { fixtures: List<Fixture> }
 
-data Fixture is Json {
-  name: Text,
-  model: Text,
-  channels: Int,
-  watts: Int,
-  universe: Int,
-  address: Int,
-  circuit: Text,
-}
-
-fn long_name(number: Int) -> Text { number.zero_pad(64) }
-
 // These fill their universes with no gaps, and their circuits to the last watt.
-fn fixture(number: Int) -> Fixture {
+fn packed_fixture(number: Int) -> Fixture {
   Fixture {
     name: long_name(number),
     model: "💡".repeat(100),
@@ -57,67 +28,28 @@ fn fixture(number: Int) -> Fixture {
 }
 
 fn move(number: Int, place_of: Int) -> Move {
-  place = fixture(place_of)
+  place = packed_fixture(place_of)
   Move { name: long_name(number), universe: place.universe, address: place.address }
-}
-
-fn start() -> exec.Child {
-  program = settings.program("PROGRAM") else panic("PROGRAM isn't set")
-  options = exec.Start {
-    output: :pipe,
-    error: :discard,
-    settings: [exec.EnvVar { name: "HOUSE_TOKENS", value: "hal:{house_token}" }],
-    overrides: exec.any_environment(),
-  }
-
-  :started(server) = exec.start(program, options) else panic("the server didn't start")
-  if Exec.stream(server, :output)?.next() is none { panic("the server didn't start") }
-  server
-}
-
-fn send(api: web.Client, method: Str, path: Url, body: Str) -> web.Response {
-  request = web.Request { method, body: :bytes("application/json", body.bytes) }
-  :response(response) = api.send(path, request) else panic("{method} got no response")
-  response
-}
-
-// Returns the response's body, once it's seen to have this status and to match its preview.
-fn repatch(api: web.Client, what: Str, asked: Repatch, status: Int) -> List<u8> {
-  body = json.encode(asked)
-  previewed = send(api, "POST", "/repatch/preview", body)
-  began = Clock.monotonic()
-  response = send(api, "POST", "/repatch", body)
-  Console.print("{what}: {response.status} in {(Clock.monotonic() - began).ms()} ms")
-  if response.status != status { panic("{what} got {response.status}") }
-  if previewed.status != status or previewed.body != response.body {
-    panic("{what} didn't match its preview")
-  }
-
-  response.body
 }
 
 fn fill(api: web.Client) {
   limit = json.object().put("limit_watts", 100 * fixture_count / circuit_count).finish()
   for number in 0..circuit_count {
-    if send(api, "PUT", "/circuits/{long_name(number)}", limit).status != 201 {
-      panic("a circuit was refused")
-    }
+    check_status("a circuit", send(api, "PUT", "/circuits/{long_name(number)}", limit), 201)
   }
 
-  if send(api, "PUT", "/circuits/one-too-many", limit).status != 409 {
-    panic("a circuit over the quota wasn't refused")
-  }
+  check_status("a circuit over the quota", send(api, "PUT", "/circuits/one-too-many", limit), 409)
 
   _ = repatch(
     api,
     "a full sheet",
-    Repatch { add: List.filled_by(fixture_count, number => fixture(number)) },
+    Repatch { add: List.filled_by(fixture_count, number => packed_fixture(number)) },
     200,
   )
   _ = repatch(
     api,
     "one too many",
-    Repatch { add: [Fixture { ..fixture(fixture_count), watts: 0 }] },
+    Repatch { add: [Fixture { ..packed_fixture(fixture_count), watts: 0 }] },
     409,
   )
 }
@@ -130,7 +62,7 @@ fn try_largest_repatches(api: web.Client) {
   // This is about the longest refusal there can be: each of 20,000 new fixtures spills, has no
   // circuit and overlaps the rest.
   wrong = List.filled_by(20_000, number => Fixture {
-    ..fixture(fixture_count + number),
+    ..packed_fixture(fixture_count + number),
     model: "PAR",
     universe: 900,
     address: 512,
@@ -142,7 +74,7 @@ fn try_largest_repatches(api: web.Client) {
 
   replacement = Repatch {
     add: List.filled_by(fixture_count, number => Fixture {
-      ..fixture(number),
+      ..packed_fixture(number),
       name: "new-{number}",
     }),
     remove: List.filled_by(fixture_count, number => long_name(number)),
@@ -155,7 +87,7 @@ fn try_largest_repatches(api: web.Client) {
 }
 
 fn light(name: Str, number: Int) -> Light {
-  Fixture { model, channels, watts, .. } = fixture(number)
+  Fixture { model, channels, watts, .. } = packed_fixture(number)
   Light { name, model, channels, watts }
 }
 
@@ -168,7 +100,7 @@ fn group(number: Int) -> Group {
 }
 
 fn try_largest_placings(api: web.Client) {
-  // Placing packs these just as `fixture` does.
+  // Placing packs these just as `packed_fixture` does.
   packed = List.filled_by(100, number => Group {
     ..group(number),
     add: List.filled_by(100, at => light(long_name(100 * number + at), 100 * number + at)),
@@ -176,7 +108,8 @@ fn try_largest_placings(api: web.Client) {
 
   remove = List.filled_by(fixture_count, number => "new-{number}")
   _ = repatch(api, "a full sheet placed", Repatch { remove, place: packed }, 200)
-  if api.get_json<Sheet>("/sheet").fixtures != List.filled_by(fixture_count, at => fixture(at)) {
+  if api.get_json<Sheet>("/sheet").fixtures
+      != List.filled_by(fixture_count, at => packed_fixture(at)) {
     panic("the lights weren't packed in order")
   }
 
@@ -219,12 +152,15 @@ fn race_for_one_address(api: web.Client) {
 }
 
 // Ann's "spot" takes the place of one fixture, so the sheet is still full.
-fn rename_on_full_sheet(api: web.Client, url: Url) {
-  joined = send(api, "POST", "/crew", `{"name":"ann","role":"visitor"}`)
-  token = json.parse(joined.body).at("token").text()
-  ann = web.Client { site: web.site(url), auth: web.bearer_from_secret(token, url) }
+fn rename_on_full_sheet(api: web.Client) {
+  ann = join(api, "ann")
   _ = repatch(api, "one removed", Repatch { remove: [long_name(0)] }, 200)
-  _ = repatch(ann, "one added", Repatch { add: [Fixture { ..fixture(0), name: "spot" }] }, 200)
+  _ = repatch(
+    ann,
+    "one added",
+    Repatch { add: [Fixture { ..packed_fixture(0), name: "spot" }] },
+    200,
+  )
 
   rename(ann, "spot", "ann-spot")
   rename(api, "ann-spot", long_name(0))
@@ -236,25 +172,24 @@ fn rename(api: web.Client, name: Str, to: Str) {
   began = Clock.monotonic()
   response = send(api, "POST", "/fixtures/{name}/rename", json.object().put("to", to).finish())
   Console.print("a rename: {response.status} in {(Clock.monotonic() - began).ms()} ms")
-  if response.status != 200 { panic("a rename got {response.status}") }
+  check_status("a rename", response, 200)
   if expected.size != fixture_count { panic("the sheet wasn't full") }
   if api.get_json<Sheet>("/sheet").fixtures != expected { panic("more than a name changed") }
 }
 
 fn main() {
-  url = settings.url("URL") else panic("URL isn't set")
-  api = web.Client { site: web.site(url), auth: web.bearer_from_secret(house_token, url) }
-  var server = start()
+  api = client(house_token)
+  var server = start("data")
   fill(api)
   try_largest_repatches(api)
   race_for_one_address(api)
   try_largest_placings(api)
-  rename_on_full_sheet(api, url)
+  rename_on_full_sheet(api)
 
   saved = api.get_json<Sheet>("/sheet")
   if saved.fixtures.size != fixture_count { panic("the sheet isn't full") }
-  _ = exec.stop(server, :kill, 0s)
-  server = start()
+  kill(server)
+  server = start("data")
   if api.get_json<Sheet>("/sheet") != saved { panic("the sheet didn't survive a kill") }
-  if exec.stop(server, :term, 10s) is not :exited(0) { panic("the server didn't stop cleanly") }
+  stop(server)
 }
