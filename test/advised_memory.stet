@@ -7,10 +7,10 @@ import ./built {
   Fixture, Repatch, advised_mb, check_status, client, fixture, house_token, join, kill, long_name,
   mb_per_writer, repatch, send, start, stop,
 }
-import ./writers { bring_lights, keys_per_day, lights_each }
+import ./writers { bring_lights, circuit, keys_per_day, lights_each }
 
 // A write takes far longer on a full sheet, so each person leaves just their last keys for that.
-const early_keys = keys_per_day - 100
+const early_keys = keys_per_day - 50
 
 fn fill_circuits(house: web.Client) {
   _ = tasks.map_index(8, task => {
@@ -31,7 +31,7 @@ fn main() {
   // The keys have to fit in the people's share alone, or the advice would fail for a larger crew.
   var server = start("data", count * mb_per_writer())
   house = client(house_token)
-  check_status("a circuit", send(house, "PUT", "/circuits/a", `{"limit_watts":0}`), 201)
+  check_status("a circuit", send(house, "PUT", "/circuits/{circuit}", `{"limit_watts":0}`), 201)
   people = List.filled_by(count, number => {
     bring_lights(if number == 0 { house } else { join(house, long_name(number)) }, number)
   })
