@@ -12,7 +12,7 @@ type Label = a | b | c | d
 type Wire = a1 | a2 | a3  // a3 doesn't exist until it's given a limit.
 type Small = Int where 0 <= it <= 3
 
-data Place { universe: Bool, slot: Small, wire: Wire }
+data Position { universe: Bool, slot: Small, wire: Wire }
 
 type Maker = par | wash
 
@@ -28,8 +28,8 @@ data Tweak {
 }
 
 type Item =
-  | add(Label, Place, size: Small, locked: Bool?)
-  | move(Label, Place)
+  | add(Label, Position, size: Small, locked: Bool?)
+  | move(Label, Position)
   | tweak(Label, Tweak)
   | swap(Label, Label)
   | lock(Label, Bool)
@@ -63,7 +63,7 @@ type Step =
 
 type Steps = List<Step> where it.size <= 24
 
-data Light is Json {
+data Fixture is Json {
   name: Text,
   model: Text,
   channels: Int,
@@ -77,17 +77,17 @@ data Light is Json {
 }
 
 data Limit is Json { name: Text, limit_watts: Int, load_watts: Int }
-data Shown is Json { circuits: List<Limit>, fixtures: List<Light> }
+data Shown is Json { circuits: List<Limit>, fixtures: List<Fixture> }
 
 data Model {
-  lights: List<Light>,
+  fixtures: List<Fixture>,
   limits: Map<Text, Int>,
   revoked: Set<Text> = Set(),
   names_used: Int = 0,
 }
 
 fn Model.load(self, circuit: Str) -> Int {
-  @lights.filter(light => light.circuit == circuit).sum(light => light.watts)
+  @fixtures.filter(fixture => fixture.circuit == circuit).sum(fixture => fixture.watts)
 }
 
 // A conflict of any kind, as README.md and the replies have it.
@@ -105,16 +105,17 @@ data Fault is Json {
 
 data Refusal is Json { error: Text, message: Text, conflicts: List<Fault> }
 
-fn Light.addresses(self) -> List<Int> { List.filled_by(@channels, offset => @address + offset) }
+fn Fixture.addresses(self) -> List<Int> { List.filled_by(@channels, offset => @address + offset) }
 
-// All that's wrong with the sheet, with an overlap for every two lights that share an address.
+// All that's wrong with the sheet, with an overlap for every two fixtures that share an address.
 fn Model.faults(self) -> List<Fault> {
   var found = List<Fault>()
-  lights = @lights.sorted_by(light => light.name[..])
-  for at, light in lights {
-    Light { name, universe, circuit, .. } = light
-    for other in lights[..at].filter(each => each.universe == universe) {
-      both = light.addresses().filter(address => address <= 512 and other.addresses().has(address))
+  fixtures = @fixtures.sorted_by(fixture => fixture.name[..])
+  for at, fixture in fixtures {
+    Fixture { name, universe, circuit, .. } = fixture
+    for other in fixtures[..at].filter(each => each.universe == universe) {
+      both =
+        fixture.addresses().filter(address => address <= 512 and other.addresses().has(address))
       if both.is_empty() { continue }
       (first_address, last_address) = (both.first(), both.last())
       found.push(Fault {
@@ -126,12 +127,12 @@ fn Model.faults(self) -> List<Fault> {
       })
     }
 
-    if light.addresses().has(513) {
+    if fixture.addresses().has(513) {
       found.push(Fault {
         kind: "past_end",
         fixture: name,
         universe,
-        last_address: light.addresses().last(),
+        last_address: fixture.addresses().last(),
       })
     }
 
@@ -142,20 +143,20 @@ fn Model.faults(self) -> List<Fault> {
 
   for circuit, limit_watts in @limits {
     if @load(circuit) <= limit_watts { continue }
-    fixtures = lights.filter(light => light.circuit == circuit).map(light => light.name)
+    names = fixtures.filter(fixture => fixture.circuit == circuit).map(fixture => fixture.name)
     found.push(Fault {
       kind: "overload",
       circuit,
       limit_watts,
       load_watts: @load(circuit),
-      fixtures,
+      fixtures: names,
     })
   }
 
   found
 }
 
-// Each light that's in an overlap, with each address that it shares.
+// Each fixture that's in an overlap, with each address that it shares.
 fn overlapping(faults: [Fault]) -> Set<(Text, Int)> {
   var shared = Set<(Text, Int)>()
   for fault in faults.filter(each => each.kind == "overlap") {
@@ -170,7 +171,7 @@ fn overlapping(faults: [Fault]) -> Set<(Text, Int)> {
 }
 
 // The reply has to list each fault once, in any order, and nothing else. README.md lets it leave
-// out some pairs of overlapping lights, so long as it names each light at each address that it
+// out some pairs of overlapping fixtures, so long as it names each fixture at each address that it
 // shares.
 fn expect_refusal(reply: Reply, faults: [Fault]) {
   is_forbidden = faults.any(fault => fault.kind is "locked" | "not_yours" | "may_not_lock")
@@ -194,9 +195,11 @@ fn Model.settle(edit self, reply: Reply, success: Int, next: Model, faults: [Fau
   self = next
 }
 
-fn Model.light(self, name: Str) -> Light? { @lights.first_where(light => light.name == name) }
+fn Model.fixture(self, name: Str) -> Fixture? {
+  @fixtures.first_where(fixture => fixture.name == name)
+}
 
-// The fields that a request sends for one light.
+// The fields that a request sends for one fixture.
 data Fields is Json {
   name: Text? = none,
   model: Text? = none,
@@ -208,9 +211,9 @@ data Fields is Json {
   locked: Bool? = none,
 }
 
-fn Light.given(self, fields: Fields) -> Light {
+fn Fixture.given(self, fields: Fields) -> Fixture {
   (address, channels) = (fields.address else @address, fields.channels else @channels)
-  Light {
+  Fixture {
     ..self,
     model: fields.model else @model,
     channels,
@@ -223,8 +226,8 @@ fn Light.given(self, fields: Fields) -> Light {
   }
 }
 
-fn blank(name: Str, owner: Str) -> Light {
-  Light {
+fn blank(name: Str, owner: Str) -> Fixture {
+  Fixture {
     name,
     model: "",
     channels: 1,
@@ -238,7 +241,7 @@ fn blank(name: Str, owner: Str) -> Light {
   }
 }
 
-fn Place.fields(self) -> Fields {
+fn Position.fields(self) -> Fields {
   Fields { universe: Int(@universe), address: 506 + 2 * @slot, circuit: @wire.name }
 }
 
@@ -254,38 +257,38 @@ fn Tweak.fields(self) -> Fields {
   }
 }
 
-fn Model.place_of(self, label: Label) -> Fields {
-  light = @light(label.name) else return Fields {}
-  Fields { universe: light.universe, address: light.address, circuit: light.circuit }
+fn Model.position_of(self, label: Label) -> Fields {
+  fixture = @fixture(label.name) else return Fields {}
+  Fields { universe: fixture.universe, address: fixture.address, circuit: fixture.circuit }
 }
 
-// One entry of a repatch, or one request to a route for a single light.
+// One entry of a repatch, or one request to a route for a single fixture.
 type Verb = add | change | remove
-data Wish { verb: Verb, name: Text, fields: Fields = Fields {} }
+data Entry { verb: Verb, name: Text, fields: Fields = Fields {} }
 
-fn changing(label: Label, fields: Fields) -> Wish {
-  Wish { verb: :change, name: label.name, fields }
+fn changing(label: Label, fields: Fields) -> Entry {
+  Entry { verb: :change, name: label.name, fields }
 }
 
-// A light that isn't there is still asked for, which the server has to refuse.
-fn Model.wishes(self, item: Item) -> List<Wish> {
+// A fixture that isn't there is still asked for, which the server has to refuse.
+fn Model.entries(self, item: Item) -> List<Entry> {
   match item {
-    :add(label, place, size, locked) => {
+    :add(label, position, size, locked) => {
       fields = Fields {
-        ..place.fields(),
+        ..position.fields(),
         model: "par",
         channels: 1 + size,
         watts: 250 * size,
         locked,
       }
 
-      [Wish { verb: :add, name: label.name, fields }]
+      [Entry { verb: :add, name: label.name, fields }]
     }
-    :move(label, place) => [changing(label, place.fields())]
+    :move(label, position) => [changing(label, position.fields())]
     :tweak(label, tweak) => [changing(label, tweak.fields())]
-    :swap(one, other) => [changing(one, @place_of(other)), changing(other, @place_of(one))]
+    :swap(one, other) => [changing(one, @position_of(other)), changing(other, @position_of(one))]
     :lock(label, locked) => [changing(label, Fields { locked })]
-    :remove(label) => [Wish { verb: :remove, name: label.name }]
+    :remove(label) => [Entry { verb: :remove, name: label.name }]
   }
 }
 
@@ -293,11 +296,11 @@ fn Person.id(self) -> Text {
   if self is :hal { "house:hal" } else { "{@name}" }
 }
 
-fn denial(person: Person, was: Light?, now: Light?) -> Text? {
+fn denial(person: Person, was: Fixture?, now: Fixture?) -> Text? {
   if person is :hal { return none }
-  if was is some(light) {
-    if light.locked { return "locked" }
-    if light.owner != person.name { return "not_yours" }
+  if was is some(fixture) {
+    if fixture.locked { return "locked" }
+    if fixture.owner != person.name { return "not_yours" }
   }
 
   if now?.locked == true { "may_not_lock" } else { none }
@@ -333,100 +336,100 @@ fn Model.group_for(edit self, truss: Truss) -> Group {
 }
 
 // The group's lights in order, as the entries that they'd be if they had places.
-fn Group.wishes(self) -> List<Wish> {
-  @move.map(name => Wish { verb: :change, name })
-    + @add.map(fields => Wish { verb: :add, name: fields.name else panic("it has one"), fields })
+fn Group.entries(self) -> List<Entry> {
+  @move.map(name => Entry { verb: :change, name })
+    + @add.map(fields => Entry { verb: :add, name: fields.name else panic("it has one"), fields })
 }
 
 // A light that's being placed. While it is, an address of 0 or a circuit of "" means that it has
 // none, so it can stand on the model's sheet and take just what it's been given.
-data Waiting { name: Text, group: Group, wished: Int? }
+data Light { name: Text, group: Group, wish: Int? }
 
 fn Model.is_free(self, universe: Int, first: Int, channels: Int) -> Bool {
   last = first + channels - 1
-  last <= 512 and not @lights.any(light => {
-    light.address != 0
-      and light.universe == universe
-      and light.address <= last
-      and first <= light.last_address
+  last <= 512 and not @fixtures.any(fixture => {
+    fixture.address != 0
+      and fixture.universe == universe
+      and fixture.address <= last
+      and first <= fixture.last_address
   })
 }
 
 fn Model.give(edit self, name: Str, fields: Fields) {
-  edit light = @lights.first_where(each => each.name == name) else panic("it's on the sheet")
-  light = light.given(fields)
+  edit fixture = @fixtures.first_where(each => each.name == name) else panic("it's on the sheet")
+  fixture = fixture.given(fields)
 }
 
-fn Model.take_address(edit self, waiting: Waiting, addresses: [Int]) {
-  light = @light(waiting.name) else panic("it's on the sheet")
-  if light.address != 0 { return }
-  for universe in waiting.group.universes {
+fn Model.take_address(edit self, light: Light, addresses: [Int]) {
+  fixture = @fixture(light.name) else panic("it's on the sheet")
+  if fixture.address != 0 { return }
+  for universe in light.group.universes {
     for address in addresses {
-      if @is_free(universe, address, light.channels) {
-        return @give(light.name, Fields { universe, address })
+      if @is_free(universe, address, fixture.channels) {
+        return @give(fixture.name, Fields { universe, address })
       }
     }
   }
 }
 
 // Follows the three steps in README.md, and returns what each light is left short of.
-fn Model.place(edit self, queue: [Waiting]) -> List<Fault> {
-  for waiting in queue { @give(waiting.name, Fields { address: 0, circuit: "" }) }
-  for waiting in queue {
-    if waiting.wished is some(address) { @take_address(waiting, [address]) }
+fn Model.place(edit self, queue: [Light]) -> List<Fault> {
+  for light in queue { @give(light.name, Fields { address: 0, circuit: "" }) }
+  for light in queue {
+    if light.wish is some(address) { @take_address(light, [address]) }
   }
 
-  for waiting in queue { @take_address(waiting, List.filled_by(512, at => at + 1)) }
+  for light in queue { @take_address(light, List.filled_by(512, at => at + 1)) }
   for watts in reverse 0..=750 {
-    for waiting in queue.filter(each => @light(each.name)?.watts == watts) {
-      circuit = waiting.group.circuits.first_where(name => {
+    for light in queue.filter(each => @fixture(each.name)?.watts == watts) {
+      circuit = light.group.circuits.first_where(name => {
         @limits.get(name) is some(limit) and @load(name) + watts <= limit
       })
 
-      @give(waiting.name, Fields { circuit })
+      @give(light.name, Fields { circuit })
     }
   }
 
   var short = List<Fault>()
-  for Light { name, address, circuit, .. } in @lights {
+  for Fixture { name, address, circuit, .. } in @fixtures {
     if address == 0 { short.push(Fault { kind: "no_address", fixture: name }) }
     if circuit == "" { short.push(Fault { kind: "no_power", fixture: name }) }
   }
 
-  @lights.retain(light => light.address != 0 and light.circuit != "")
+  @fixtures.retain(fixture => fixture.address != 0 and fixture.circuit != "")
   short
 }
 
 // Returns the sheet that the repatch would leave, and the reasons why it has to be refused.
-fn Model.after(self, person: Person, plain: [Wish], groups: [Group] = []) -> (Model, List<Fault>) {
-  var next = copy self, faults = List<Fault>(), queue = List<Waiting>()
-  wishes = plain + groups.flat_map(group => group.wishes())
-  for wish in wishes {
-    if wishes.count(other => other.name == wish.name) > 1 {
-      _ = faults.push_unique(Fault { kind: "repeated", fixture: wish.name })
+fn Model.after(self, person: Person, plain: [Entry], groups: [Group] = []) -> (Model, List<Fault>) {
+  var next = copy self, faults = List<Fault>(), queue = List<Light>()
+  entries = plain + groups.flat_map(group => group.entries())
+  for entry in entries {
+    if entries.count(other => other.name == entry.name) > 1 {
+      _ = faults.push_unique(Fault { kind: "repeated", fixture: entry.name })
     }
   }
 
   if not faults.is_empty() { return (next, faults) }
-  for wish in wishes {
-    was = @light(wish.name)
+  for entry in entries {
+    was = @fixture(entry.name)
     is_there = was is not none
-    if is_there == (wish.verb is :add) {
+    if is_there == (entry.verb is :add) {
       faults.push(Fault {
         kind: if is_there { "name_taken" } else { "unknown_fixture" },
-        fixture: wish.name,
+        fixture: entry.name,
       })
 
       continue
     }
 
-    changed = (was else blank(wish.name, person.id())).given(wish.fields)
-    now = if wish.verb is :remove { none } else { some(changed) }
-    if denial(person, was, now) is some(kind) { faults.push(Fault { kind, fixture: wish.name }) }
-    next.lights.retain(light => light.name != wish.name)
-    if now is some(light) { next.lights.push(light) }
-    if groups.first_where(each => each.wishes().has(wish)) is some(group) {
-      queue.push(Waiting { name: wish.name, group, wished: wish.fields.address else was?.address })
+    changed = (was else blank(entry.name, person.id())).given(entry.fields)
+    now = if entry.verb is :remove { none } else { some(changed) }
+    if denial(person, was, now) is some(kind) { faults.push(Fault { kind, fixture: entry.name }) }
+    next.fixtures.retain(fixture => fixture.name != entry.name)
+    if now is some(fixture) { next.fixtures.push(fixture) }
+    if groups.first_where(each => each.entries().has(entry)) is some(group) {
+      queue.push(Light { name: entry.name, group, wish: entry.fields.address else was?.address })
     }
   }
 
@@ -441,7 +444,7 @@ fn Model.after(self, person: Person, plain: [Wish], groups: [Group] = []) -> (Mo
   (next, faults)
 }
 
-fn Wish.entry(self) -> Fields { Fields { ..@fields, name: @name } }
+fn Entry.named_fields(self) -> Fields { Fields { ..@fields, name: @name } }
 
 data Repatch is Json {
   add: List<Fields>,
@@ -454,7 +457,8 @@ data Placed is Json { name: Text, universe: Int, address: Int, last_address: Int
 data Summary is Json { added: Int, changed: Int, removed: Int, placed: List<Placed>? }
 
 fn Model.placed(self, name: Str) -> Placed {
-  Light { universe, address, last_address, circuit, .. } = @light(name) else panic("it was placed")
+  Fixture { universe, address, last_address, circuit, .. } =
+    @fixture(name) else panic("it was placed")
   Placed { name, universe, address, last_address, circuit }
 }
 
@@ -467,13 +471,13 @@ fn Model.repatch(
   edit self,
   client: TestClient,
   person: Person,
-  wishes: [Wish],
+  entries: [Entry],
   groups: [Group] = [],
 ) {
   sent = Repatch {
-    add: wishes.filter(wish => wish.verb is :add).map(wish => wish.entry()),
-    change: wishes.filter(wish => wish.verb is :change).map(wish => wish.entry()),
-    remove: wishes.filter(wish => wish.verb is :remove).map(wish => wish.name),
+    add: entries.filter(entry => entry.verb is :add).map(entry => entry.named_fields()),
+    change: entries.filter(entry => entry.verb is :change).map(entry => entry.named_fields()),
+    remove: entries.filter(entry => entry.verb is :remove).map(entry => entry.name),
     place: if groups.is_empty() { none } else { groups },
   }
 
@@ -486,36 +490,36 @@ fn Model.repatch(
     return
   }
 
-  (next, faults) = @after(person, wishes, groups)
+  (next, faults) = @after(person, entries, groups)
   @settle(reply, 200, next, faults)
   if faults.is_empty() {
-    lights = groups.flat_map(group => group.wishes())
+    lights = groups.flat_map(group => group.entries())
     expect json.decode_strict<Summary>(reply.body) == Summary {
-      added: (wishes + lights).count(wish => wish.verb is :add),
-      changed: (wishes + lights).count(wish => wish.verb is :change),
+      added: (entries + lights).count(entry => entry.verb is :add),
+      changed: (entries + lights).count(entry => entry.verb is :change),
       removed: sent.remove.size,
-      placed: if groups.is_empty() { none } else { lights.map(wish => @placed(wish.name)) },
+      placed: if groups.is_empty() { none } else { lights.map(entry => @placed(entry.name)) },
     }
   }
 }
 
-fn Model.patch_one(edit self, client: TestClient, person: Person, wish: Wish) {
-  (reply, success) = match wish.verb {
-    :add => (client.post("/fixtures", json.encode(wish.entry())), 201)
-    :change => (client.patch("/fixtures/{wish.name}", json.encode(wish.fields)), 200)
-    :remove => (client.delete("/fixtures/{wish.name}"), 204)
+fn Model.patch_one(edit self, client: TestClient, person: Person, entry: Entry) {
+  (reply, success) = match entry.verb {
+    :add => (client.post("/fixtures", json.encode(entry.named_fields())), 201)
+    :change => (client.patch("/fixtures/{entry.name}", json.encode(entry.fields)), 200)
+    :remove => (client.delete("/fixtures/{entry.name}"), 204)
   }
 
-  is_missing = wish.verb is not :add and @light(wish.name) is none
+  is_missing = entry.verb is not :add and @fixture(entry.name) is none
   if @barred(person) is some(status) {
     expect reply.status() == status
   } else if is_missing {
     expect reply.status() == 404
   } else {
-    (next, faults) = @after(person, [wish])
+    (next, faults) = @after(person, [entry])
     @settle(reply, success, next, faults)
-    if faults.is_empty() and wish.verb is not :remove {
-      expect json.decode_strict<Light>(reply.body) == @light(wish.name)
+    if faults.is_empty() and entry.verb is not :remove {
+      expect json.decode_strict<Fixture>(reply.body) == @fixture(entry.name)
     }
   }
 }
@@ -527,23 +531,25 @@ fn Model.rename(edit self, client: TestClient, person: Person, name: Str, to: St
     return
   }
 
-  if @light(name) is none {
+  if @fixture(name) is none {
     expect reply.status() == 404
     return
   }
 
   // It's refused as a change that sends no fields would be.
-  var (next, faults) = @after(person, [Wish { verb: :change, name }])
-  if @lights.any(other => other.name != name and other.name == to) {
+  var (next, faults) = @after(person, [Entry { verb: :change, name }])
+  if @fixtures.any(other => other.name != name and other.name == to) {
     faults.push(Fault { kind: "name_taken", fixture: to })
   }
 
-  for edit light in next.lights {
-    if light.name == name { light.name = to }
+  for edit fixture in next.fixtures {
+    if fixture.name == name { fixture.name = to }
   }
 
   @settle(reply, 200, next, faults)
-  if faults.is_empty() { expect json.decode_strict<Light>(reply.body) == @light(to) }
+  if faults.is_empty() {
+    expect json.decode_strict<Fixture>(reply.body) == @fixture(to)
+  }
 }
 
 // This is refused, whatever the removal would have got without the hedge.
@@ -576,14 +582,14 @@ fn Model.remove_circuit(edit self, circuit: Str) {
 
 fn Model.check_sheet(self) {
   shown = json.decode_strict<Shown>(house().get("/sheet").body)
-  expect shown.fixtures == @lights.sorted_by(light => (light.universe, light.address))
+  expect shown.fixtures == @fixtures.sorted_by(fixture => (fixture.universe, fixture.address))
   limits = @limits.map((name, limit_watts) => Limit { name, limit_watts, load_watts: @load(name) })
   expect shown.circuits == limits.sorted_by(limit => limit.name[..])
 
   for label in Label.all {
     reply = house().get("/fixtures/{label.name}")
-    if @light(label.name) is some(light) {
-      expect json.decode_strict<Light>(reply.body) == light
+    if @fixture(label.name) is some(fixture) {
+      expect json.decode_strict<Fixture>(reply.body) == fixture
     } else {
       expect reply.status() == 404
     }
@@ -624,36 +630,36 @@ fn Model.check_crew(self, tokens: Tokens) {
   }
 }
 
-// Most requests would be refused on an empty sheet, so every run begins with three lights.
+// Most requests would be refused on an empty sheet, so every run begins with three fixtures.
 const opening: List<Step> = [
   :repatch(:ann, [
-    :add(:a, Place { universe: false, slot: 0, wire: :a1 }, 1, none),
-    :add(:b, Place { universe: false, slot: 1, wire: :a2 }, 1, false),
+    :add(:a, Position { universe: false, slot: 0, wire: :a1 }, 1, none),
+    :add(:b, Position { universe: false, slot: 1, wire: :a2 }, 1, false),
   ]),
-  :repatch(:hal, [:add(:c, Place { universe: true, slot: 0, wire: :a1 }, 2, none)]),
+  :repatch(:hal, [:add(:c, Position { universe: true, slot: 0, wire: :a1 }, 2, none)]),
 ]
 
 fn compare_with_model(steps: [Step]) {
   with_circuits(() => {
     clients = [house(), join("ann", "visitor"), join("bo", "visitor"), join("sam", "stagehand")]
     var tokens = Tokens { clients }
-    var model = Model { lights: [], limits: Map.of_pairs([("a1", 1000), ("a2", 1000)]) }
+    var model = Model { fixtures: [], limits: Map.of_pairs([("a1", 1000), ("a2", 1000)]) }
     for step in opening + steps {
       match step {
         :repatch(person, items) => {
-          model.repatch(tokens.of(person), person, items.flat_map(item => model.wishes(item)))
+          model.repatch(tokens.of(person), person, items.flat_map(item => model.entries(item)))
         }
         :place(person, items, trusses) => {
           groups = trusses.map(truss => model.group_for(truss))
           model.repatch(
             tokens.of(person),
             person,
-            items.flat_map(item => model.wishes(item)),
+            items.flat_map(item => model.entries(item)),
             groups,
           )
         }
-        :one_by_one(person, item) => for wish in model.wishes(item) {
-          model.patch_one(tokens.of(person), person, wish)
+        :one_by_one(person, item) => for entry in model.entries(item) {
+          model.patch_one(tokens.of(person), person, entry)
         }
         :rename(person, label, to) => model.rename(tokens.of(person), person, label.name, to.name)
         :hedge(person, label, hedge) => model.hedge(tokens.of(person), person, label.name, hedge)
