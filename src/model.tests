@@ -79,12 +79,7 @@ data Fixture is Json {
 data Limit is Json { name: Text, limit_watts: Int, load_watts: Int }
 data Shown is Json { circuits: List<Limit>, fixtures: List<Fixture> }
 
-data Model {
-  fixtures: List<Fixture>,
-  limits: Map<Text, Int>,
-  revoked: Set<Text> = Set(),
-  names_used: Int = 0,
-}
+data Model { fixtures: List<Fixture>, limits: Map<Text, Int>, revoked: Set<Text> = Set() }
 
 fn Model.load(self, circuit: Str) -> Int {
   @fixtures.filter(fixture => fixture.circuit == circuit).sum(fixture => fixture.watts)
@@ -170,31 +165,6 @@ fn overlapping(faults: [Fault]) -> Set<(Text, Int)> {
   shared
 }
 
-// The reply has to list each fault once, in any order, and nothing else. README.md lets it leave
-// out some pairs of overlapping fixtures, so long as it names each fixture at each address that it
-// shares.
-fn expect_refusal(reply: Reply, faults: [Fault]) {
-  is_forbidden = faults.any(fault => fault.kind is "locked" | "not_yours" | "may_not_lock")
-  expect reply.status() == if is_forbidden { 403 } else { 409 }
-  refusal = json.decode_strict<Refusal>(reply.body)
-  expect refusal.error == if is_forbidden { "forbidden" } else { "conflict" }
-
-  named = refusal.conflicts.map(fault => Fault { ..fault, fixtures: fault.fixtures.sorted() })
-  for fault in named {
-    expect faults.has(fault) and named.count(each => each == fault) == 1
-  }
-
-  for fault in faults { expect fault.kind == "overlap" or named.has(fault) }
-  expect overlapping(named) == overlapping(faults)
-}
-
-// Expects the reply to a request that would leave `next`, and takes that on if it's accepted.
-fn Model.settle(edit self, reply: Reply, success: Int, next: Model, faults: [Fault]) {
-  if not faults.is_empty() { return expect_refusal(reply, faults) }
-  expect reply.status() == success
-  self = next
-}
-
 fn Model.fixture(self, name: Str) -> Fixture? {
   @fixtures.first_where(fixture => fixture.name == name)
 }
@@ -257,8 +227,8 @@ fn Tweak.fields(self) -> Fields {
   }
 }
 
-fn Model.position_of(self, label: Label) -> Fields {
-  fixture = @fixture(label.name) else return Fields {}
+fn Label.position_in(self, model: Model) -> Fields {
+  fixture = model.fixture(@name) else return Fields {}
   Fields { universe: fixture.universe, address: fixture.address, circuit: fixture.circuit }
 }
 
@@ -271,8 +241,8 @@ fn changing(label: Label, fields: Fields) -> Entry {
 }
 
 // A fixture that isn't there is still asked for, which the server has to refuse.
-fn Model.entries(self, item: Item) -> List<Entry> {
-  match item {
+fn Item.entries(self, model: Model) -> List<Entry> {
+  match self {
     :add(label, position, size, locked) => {
       fields = Fields {
         ..position.fields(),
@@ -286,7 +256,10 @@ fn Model.entries(self, item: Item) -> List<Entry> {
     }
     :move(label, position) => [changing(label, position.fields())]
     :tweak(label, tweak) => [changing(label, tweak.fields())]
-    :swap(one, other) => [changing(one, @position_of(other)), changing(other, @position_of(one))]
+    :swap(one, other) => [
+      changing(one, other.position_in(model)),
+      changing(other, one.position_in(model)),
+    ]
     :lock(label, locked) => [changing(label, Fields { locked })]
     :remove(label) => [Entry { verb: :remove, name: label.name }]
   }
@@ -313,12 +286,13 @@ data Group is Json {
   add: List<Fields>,
 }
 
-fn Model.group_for(edit self, truss: Truss) -> Group {
+// `names_used` counts the names that have been made up so far.
+fn Truss.group(self, edit names_used: Int) -> Group {
   var add = List<Fields>()
-  for arrival in truss.arrivals {
-    @names_used += 1
+  for arrival in @arrivals {
+    names_used += 1
     add.push(Fields {
-      name: if arrival.label is some(label) { "{label.name}" } else { "new-{@names_used}" },
+      name: if arrival.label is some(label) { "{label.name}" } else { "new-{names_used}" },
       model: "par",
       channels: [1, 3, 252, 505][arrival.size],
       watts: 250 * arrival.power,
@@ -328,9 +302,9 @@ fn Model.group_for(edit self, truss: Truss) -> Group {
   }
 
   Group {
-    universes: truss.universes.map(is_second => Int(is_second)),
-    circuits: truss.wires.map(wire => "{wire.name}"),
-    move: truss.moves.map(label => "{label.name}"),
+    universes: @universes.map(is_second => Int(is_second)),
+    circuits: @wires.map(wire => "{wire.name}"),
+    move: @moves.map(label => "{label.name}"),
     add,
   }
 }
@@ -467,74 +441,53 @@ fn Model.barred(self, person: Person) -> Int? {
   if @revoked.has(person.name) { 401 } else if person is :sam { 403 } else { none }
 }
 
-fn Model.repatch(
-  edit self,
-  client: TestClient,
-  person: Person,
-  entries: [Entry],
-  groups: [Group] = [],
-) {
-  sent = Repatch {
-    add: entries.filter(entry => entry.verb is :add).map(entry => entry.named_fields()),
-    change: entries.filter(entry => entry.verb is :change).map(entry => entry.named_fields()),
-    remove: entries.filter(entry => entry.verb is :remove).map(entry => entry.name),
-    place: if groups.is_empty() { none } else { groups },
-  }
+// What a request has to get. Only `accepted` changes the model, and `failed` has no conflicts.
+type Verdict = accepted(status: Int) | refused(List<Fault>) | failed(status: Int)
 
-  previewed = client.post("/repatch/preview", json.encode(sent))
-  @check_sheet()
-  reply = client.post("/repatch", json.encode(sent))
-  expect previewed.status() == reply.status() and previewed.body == reply.body
-  if @barred(person) is some(status) {
-    expect reply.status() == status
-    return
-  }
+fn is_forbidden(faults: [Fault]) -> Bool {
+  faults.any(fault => fault.kind is "locked" | "not_yours" | "may_not_lock")
+}
 
+// A request that would leave `next` happens completely or not at all.
+fn Model.settle(edit self, success: Int, next: Model, faults: [Fault]) -> Verdict {
+  if not faults.is_empty() { return :refused(faults) }
+  self = next
+  :accepted(success)
+}
+
+fn Model.repatch(edit self, person: Person, entries: [Entry], groups: [Group]) -> Verdict {
+  if @barred(person) is some(status) { return :failed(status) }
   (next, faults) = @after(person, entries, groups)
-  @settle(reply, 200, next, faults)
-  if faults.is_empty() {
-    lights = groups.flat_map(group => group.entries())
-    expect json.decode_strict<Summary>(reply.body) == Summary {
-      added: (entries + lights).count(entry => entry.verb is :add),
-      changed: (entries + lights).count(entry => entry.verb is :change),
-      removed: sent.remove.size,
-      placed: if groups.is_empty() { none } else { lights.map(entry => @placed(entry.name)) },
-    }
+  @settle(200, next, faults)
+}
+
+// The reply to a repatch that the model has just accepted.
+fn Model.summary(self, entries: [Entry], groups: [Group]) -> Summary {
+  lights = groups.flat_map(group => group.entries())
+  Summary {
+    added: (entries + lights).count(entry => entry.verb is :add),
+    changed: (entries + lights).count(entry => entry.verb is :change),
+    removed: entries.count(entry => entry.verb is :remove),
+    placed: if groups.is_empty() { none } else { lights.map(entry => @placed(entry.name)) },
   }
 }
 
-fn Model.patch_one(edit self, client: TestClient, person: Person, entry: Entry) {
-  (reply, success) = match entry.verb {
-    :add => (client.post("/fixtures", json.encode(entry.named_fields())), 201)
-    :change => (client.patch("/fixtures/{entry.name}", json.encode(entry.fields)), 200)
-    :remove => (client.delete("/fixtures/{entry.name}"), 204)
+fn Model.patch_one(edit self, person: Person, entry: Entry) -> Verdict {
+  if @barred(person) is some(status) { return :failed(status) }
+  if entry.verb is not :add and @fixture(entry.name) is none { return :failed(404) }
+  success = match entry.verb {
+    :add => 201
+    :change => 200
+    :remove => 204
   }
 
-  is_missing = entry.verb is not :add and @fixture(entry.name) is none
-  if @barred(person) is some(status) {
-    expect reply.status() == status
-  } else if is_missing {
-    expect reply.status() == 404
-  } else {
-    (next, faults) = @after(person, [entry])
-    @settle(reply, success, next, faults)
-    if faults.is_empty() and entry.verb is not :remove {
-      expect json.decode_strict<Fixture>(reply.body) == @fixture(entry.name)
-    }
-  }
+  (next, faults) = @after(person, [entry])
+  @settle(success, next, faults)
 }
 
-fn Model.rename(edit self, client: TestClient, person: Person, name: Str, to: Str) {
-  reply = client.post("/fixtures/{name}/rename", json.object().put("to", to).finish())
-  if @barred(person) is some(status) {
-    expect reply.status() == status
-    return
-  }
-
-  if @fixture(name) is none {
-    expect reply.status() == 404
-    return
-  }
+fn Model.rename(edit self, person: Person, name: Str, to: Str) -> Verdict {
+  if @barred(person) is some(status) { return :failed(status) }
+  if @fixture(name) is none { return :failed(404) }
 
   // It's refused as a change that sends no fields would be.
   var (next, faults) = @after(person, [Entry { verb: :change, name }])
@@ -546,49 +499,173 @@ fn Model.rename(edit self, client: TestClient, person: Person, name: Str, to: St
     if fixture.name == name { fixture.name = to }
   }
 
-  @settle(reply, 200, next, faults)
-  if faults.is_empty() {
-    expect json.decode_strict<Fixture>(reply.body) == @fixture(to)
-  }
+  @settle(200, next, faults)
 }
 
-// This is refused, whatever the removal would have got without the hedge.
-fn Model.hedge(self, client: TestClient, person: Person, name: Str, hedge: Hedge) {
-  reply = if hedge is :query {
-    client.delete("/fixtures/{name}?dry_run=1")
-  } else {
-    client.with_header(hedge.name.replace("_", "-"), "*").delete("/fixtures/{name}")
-  }
+// A write to a fixture that has a query or a condition fails, whatever it would have got without.
+fn Model.hedged_write(self, person: Person) -> Verdict { :failed(@barred(person) else 400) }
 
-  expect reply.status() == (@barred(person) else 400)
-}
-
-fn Model.set_limit(edit self, circuit: Str, watts: Int) {
+fn Model.set_limit(edit self, circuit: Str, watts: Int) -> Verdict {
   var next = copy self
   next.limits[circuit] = watts
-  success = if @limits.has(circuit) { 200 } else { 201 }
-  @settle(set_limit(circuit, watts), success, next, next.faults())
+  @settle(if @limits.has(circuit) { 200 } else { 201 }, next, next.faults())
 }
 
-fn Model.remove_circuit(edit self, circuit: Str) {
-  reply = house().delete("/circuits/{circuit}")
+fn Model.remove_circuit(edit self, circuit: Str) -> Verdict {
   var next = copy self
-  if next.limits.swap_remove(circuit) is none {
-    expect reply.status() == 404
-  } else {
-    @settle(reply, 204, next, next.faults())
+  if next.limits.swap_remove(circuit) is none { return :failed(404) }
+  @settle(204, next, next.faults())
+}
+
+fn Model.replace_token(edit self, member: Member) -> Verdict {
+  _ = @revoked.swap_remove(member.name)
+  :accepted(200)
+}
+
+fn Model.revoke_token(edit self, member: Member) -> Verdict {
+  @revoked.add(member.name)
+  :accepted(204)
+}
+
+fn Model.sheet(self) -> Shown {
+  limits = @limits.map((name, limit_watts) => Limit { name, limit_watts, load_watts: @load(name) })
+  Shown {
+    circuits: limits.sorted_by(limit => limit.name[..]),
+    fixtures: @fixtures.sorted_by(fixture => (fixture.universe, fixture.address)),
   }
 }
 
-fn Model.check_sheet(self) {
-  shown = json.decode_strict<Shown>(house().get("/sheet").body)
-  expect shown.fixtures == @fixtures.sorted_by(fixture => (fixture.universe, fixture.address))
-  limits = @limits.map((name, limit_watts) => Limit { name, limit_watts, load_watts: @load(name) })
-  expect shown.circuits == limits.sorted_by(limit => limit.name[..])
+fn Model.crew(self) -> List<Listed> {
+  Member.all.map(member => {
+    role = if member is :sam { "stagehand" } else { "visitor" }
+    Listed { name: member.name, role, has_token: not @revoked.has(member.name) }
+  })
+}
 
+data Listed is Json { name: Text, role: Text, has_token: Bool }
+data Crew is Json { crew: List<Listed> }
+
+// Returns whether the request was accepted.
+fn expect_verdict(reply: Reply, verdict: Verdict) -> Bool {
+  match verdict {
+    :accepted(status) | :failed(status) => expect reply.status() == status
+    :refused(faults) => expect_refusal(reply, faults)
+  }
+
+  verdict is :accepted(_)
+}
+
+// The reply has to list each fault once, in any order, and nothing else. README.md lets it leave
+// out some overlapping pairs, so long as it names each fixture at each address that it shares.
+fn expect_refusal(reply: Reply, faults: [Fault]) {
+  refusal = json.decode_strict<Refusal>(reply.body)
+  expect reply.status() == if is_forbidden(faults) { 403 } else { 409 }
+  expect refusal.error == if is_forbidden(faults) { "forbidden" } else { "conflict" }
+
+  named = refusal.conflicts.map(fault => Fault { ..fault, fixtures: fault.fixtures.sorted() })
+  for fault in named {
+    expect faults.has(fault) and named.count(each => each == fault) == 1
+  }
+
+  for fault in faults { expect fault.kind == "overlap" or named.has(fault) }
+  expect overlapping(named) == overlapping(faults)
+}
+
+// `clients` has the last token that each person was given, and `replaced` all the earlier ones.
+data Run {
+  model: Model,
+  clients: List<TestClient>,
+  replaced: List<TestClient> = [],
+  names_used: Int = 0,
+}
+
+fn Run.client(self, person: Person) -> TestClient { @clients[Int(person)] }
+
+fn Run.take_step(edit self, step: Step) {
+  match step {
+    :repatch(person, items) => @repatch(person, items, [])
+    :place(person, items, trusses) => @repatch(person, items, trusses)
+    :one_by_one(person, item) => for entry in item.entries(@model) { @patch_one(person, entry) }
+    :rename(person, label, to) => @rename(person, label.name, to.name)
+    :hedge(person, label, hedge) => @hedge(person, label.name, hedge)
+    :limit(wire, level) => {
+      watts = 500 * level
+      _ = expect_verdict(set_limit(wire.name, watts), @model.set_limit(wire.name, watts))
+    }
+    :unwire(wire) => {
+      _ = expect_verdict(house().delete("/circuits/{wire.name}"), @model.remove_circuit(wire.name))
+    }
+    :replace_token(member) => @replace_token(member)
+    :revoke_token(member) => {
+      _ = expect_verdict(house().delete("/crew/{member.name}/token"), @model.revoke_token(member))
+    }
+    :crash(crash) => restart_after(crash)
+  }
+}
+
+// Each repatch is previewed first.
+fn Run.repatch(edit self, person: Person, items: [Item], trusses: [Truss]) {
+  entries = items.flat_map(item => item.entries(@model))
+  groups = trusses.map(truss => truss.group(edit @names_used))
+  body = json.encode(Repatch {
+    add: entries.filter(entry => entry.verb is :add).map(entry => entry.named_fields()),
+    change: entries.filter(entry => entry.verb is :change).map(entry => entry.named_fields()),
+    remove: entries.filter(entry => entry.verb is :remove).map(entry => entry.name),
+    place: if groups.is_empty() { none } else { groups },
+  })
+
+  previewed = @client(person).post("/repatch/preview", body)
+  @check_sheet()
+  reply = @client(person).post("/repatch", body)
+  expect previewed.status() == reply.status() and previewed.body == reply.body
+  if expect_verdict(reply, @model.repatch(person, entries, groups)) {
+    expect json.decode_strict<Summary>(reply.body) == @model.summary(entries, groups)
+  }
+}
+
+fn Run.patch_one(edit self, person: Person, entry: Entry) {
+  client = @client(person)
+  reply = match entry.verb {
+    :add => client.post("/fixtures", json.encode(entry.named_fields()))
+    :change => client.patch("/fixtures/{entry.name}", json.encode(entry.fields))
+    :remove => client.delete("/fixtures/{entry.name}")
+  }
+
+  if expect_verdict(reply, @model.patch_one(person, entry)) and entry.verb is not :remove {
+    expect json.decode_strict<Fixture>(reply.body) == @model.fixture(entry.name)
+  }
+}
+
+fn Run.rename(edit self, person: Person, name: Str, to: Str) {
+  reply = venue.rename(@client(person), name, to)
+  if expect_verdict(reply, @model.rename(person, name, to)) {
+    expect json.decode_strict<Fixture>(reply.body) == @model.fixture(to)
+  }
+}
+
+fn Run.hedge(self, person: Person, name: Str, hedge: Hedge) {
+  reply = if hedge is :query {
+    @client(person).delete("/fixtures/{name}?dry_run=1")
+  } else {
+    @client(person).with_header(hedge.name.replace("_", "-"), "*").delete("/fixtures/{name}")
+  }
+
+  _ = expect_verdict(reply, @model.hedged_write(person))
+}
+
+fn Run.replace_token(edit self, member: Member) {
+  reply = house().post("/crew/{member.name}/token", "")
+  _ = expect_verdict(reply, @model.replace_token(member))
+  person = Person.from_name(member.name) else panic("each member is a person")
+  @replaced.push(@client(person))
+  @clients[Int(person)] = as_user(member.name).with_login(reply)
+}
+
+fn Run.check_sheet(self) {
+  expect json.decode_strict<Shown>(house().get("/sheet").body) == @model.sheet()
   for label in Label.all {
     reply = house().get("/fixtures/{label.name}")
-    if @fixture(label.name) is some(fixture) {
+    if @model.fixture(label.name) is some(fixture) {
       expect json.decode_strict<Fixture>(reply.body) == fixture
     } else {
       expect reply.status() == 404
@@ -596,38 +673,27 @@ fn Model.check_sheet(self) {
   }
 }
 
-// `clients` has the last token that each person was given, and `replaced` all the earlier ones.
-data Tokens { clients: List<TestClient>, replaced: List<TestClient> = [] }
-
-fn Tokens.of(self, person: Person) -> TestClient { @clients[Int(person)] }
-
-fn Model.replace_token(edit self, edit tokens: Tokens, member: Member) {
-  reply = house().post("/crew/{member.name}/token", "")
-  expect reply.status() == 200
-  person = Person.from_name(member.name) else panic("each member is a person")
-  tokens.replaced.push(tokens.of(person))
-  tokens.clients[Int(person)] = as_user(member.name).with_login(reply)
-  _ = @revoked.swap_remove(member.name)
-}
-
-fn Model.revoke_token(edit self, member: Member) {
-  expect house().delete("/crew/{member.name}/token").status() == 204
-  @revoked.add(member.name)
-}
-
-data Listed is Json { name: Text, role: Text, has_token: Bool }
-data Crew is Json { crew: List<Listed> }
-
-fn Model.check_crew(self, tokens: Tokens) {
-  expect json.decode_strict<Crew>(house().get("/crew").body).crew == Member.all.map(member => {
-    role = if member is :sam { "stagehand" } else { "visitor" }
-    Listed { name: member.name, role, has_token: not @revoked.has(member.name) }
-  })
-
-  for client in tokens.replaced { expect client.get("/sheet").status() == 401 }
-  for client in tokens.clients {
-    expect client.get("/sheet").status() == if @revoked.has(client.name) { 401 } else { 200 }
+fn Run.check_crew(self) {
+  expect json.decode_strict<Crew>(house().get("/crew").body).crew == @model.crew()
+  for client in @replaced { expect client.get("/sheet").status() == 401 }
+  for client in @clients {
+    expect client.get("/sheet").status() == if @model.revoked.has(client.name) { 401 } else { 200 }
   }
+}
+
+fn compare_with_model(steps: [Step]) {
+  with_circuits(() => {
+    var run = Run {
+      model: Model { fixtures: [], limits: Map.of_pairs([("a1", 1000), ("a2", 1000)]) },
+      clients: [house(), join("ann", "visitor"), join("bo", "visitor"), join("sam", "stagehand")],
+    }
+
+    for step in opening + steps {
+      run.take_step(step)
+      run.check_sheet()
+      run.check_crew()
+    }
+  })
 }
 
 // Most requests would be refused on an empty sheet, so every run begins with three fixtures.
@@ -638,43 +704,6 @@ const opening: List<Step> = [
   ]),
   :repatch(:hal, [:add(:c, Position { universe: true, slot: 0, wire: :a1 }, 2, none)]),
 ]
-
-fn compare_with_model(steps: [Step]) {
-  with_circuits(() => {
-    clients = [house(), join("ann", "visitor"), join("bo", "visitor"), join("sam", "stagehand")]
-    var tokens = Tokens { clients }
-    var model = Model { fixtures: [], limits: Map.of_pairs([("a1", 1000), ("a2", 1000)]) }
-    for step in opening + steps {
-      match step {
-        :repatch(person, items) => {
-          model.repatch(tokens.of(person), person, items.flat_map(item => model.entries(item)))
-        }
-        :place(person, items, trusses) => {
-          groups = trusses.map(truss => model.group_for(truss))
-          model.repatch(
-            tokens.of(person),
-            person,
-            items.flat_map(item => model.entries(item)),
-            groups,
-          )
-        }
-        :one_by_one(person, item) => for entry in model.entries(item) {
-          model.patch_one(tokens.of(person), person, entry)
-        }
-        :rename(person, label, to) => model.rename(tokens.of(person), person, label.name, to.name)
-        :hedge(person, label, hedge) => model.hedge(tokens.of(person), person, label.name, hedge)
-        :limit(wire, level) => model.set_limit(wire.name, 500 * level)
-        :unwire(wire) => model.remove_circuit(wire.name)
-        :replace_token(member) => model.replace_token(edit tokens, member)
-        :revoke_token(member) => model.revoke_token(member)
-        :crash(crash) => restart_after(crash)
-      }
-
-      model.check_sheet()
-      model.check_crew(tokens)
-    }
-  })
-}
 
 test "the server agrees with a plain model of the sheet and the crew" (steps: Steps)
     with scenarios {
