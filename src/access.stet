@@ -12,6 +12,11 @@ pub const stagehand_rank = 0
 pub const visitor_rank = 1
 pub const house_rank = 2
 
+// The claims' terms for the caller's role. They spell out the ranks, so that a slip in a constant
+// above fails a proof, and doesn't change the claims along with the code.
+pub spec fn is_by_house(tx: Tx) -> Bool { tx.role == 2 }
+pub spec fn is_by_stagehand(tx: Tx) -> Bool { tx.role < 1 }
+
 // The roles that house staff can hand out. Their own isn't one, so that nobody can make themselves
 // a spare house token before they leave.
 pub table CrewRole | rank: Int {
@@ -19,7 +24,9 @@ pub table CrewRole | rank: Int {
   visitor          | visitor_rank
 }
 
-pub data Sent { request: Request }
+// What `admit` is given. The library reads its fields as it does a handler's inputs, so this is how
+// `admit` gets to see the query and the headers.
+pub data WholeRequest { request: Request }
 
 // A route that writes takes one of these two callers. The library checks the token and the role,
 // then calls `admit`, and only then reads the path and the body.
@@ -30,7 +37,7 @@ pub check Patcher { pub caller: SignedIn<Text> }
 pub Patcher is verbs.Caller<Text> {
   checks = ["no query or condition"]
   role = visitor_rank
-  fn admit(take by: SignedIn<Text>, given: Sent, edit _tx: verbs.NoDatabase) -> Patcher {
+  fn admit(take by: SignedIn<Text>, given: WholeRequest, edit _tx: verbs.NoDatabase) -> Patcher {
     plain_writes.require_plain(given.request)
     Patcher { caller: by }
   }
@@ -40,14 +47,14 @@ pub check HouseWriter { pub caller: Staff<Text> }
 
 pub HouseWriter is verbs.Caller<Text> {
   checks = ["no query or condition"]
-  fn admit(take by: Staff<Text>, given: Sent, edit _tx: verbs.NoDatabase) -> HouseWriter {
+  fn admit(take by: Staff<Text>, given: WholeRequest, edit _tx: verbs.NoDatabase) -> HouseWriter {
     plain_writes.require_plain(given.request)
     HouseWriter { caller: by }
   }
 }
 
 pub fn is_house(tx: Tx) -> Bool {
-  claim result == (tx.role == 2)
+  claim result == is_by_house(tx)
 
   tx.role == house_rank
 }
@@ -64,7 +71,7 @@ pub fn require_patcher(tx: Tx) {
 
 pub spec fn may_change(tx: Tx, was: Fixture?, now: Fixture?) -> Bool {
   is_theirs = was is none or (was?.owner == tx.user_id and was?.locked == false)
-  tx.role == 2 or (is_theirs and now?.locked != true)
+  is_by_house(tx) or (is_theirs and now?.locked != true)
 }
 
 // Returns why the caller may not take a step, or none if they may. `was` is none for a fixture

@@ -33,7 +33,7 @@ pub data Named { fixture: Text }
 data Refusal is Json { error: Text, message: Text, conflicts: List<Conflict> }
 
 // Whether the response lists just these conflicts, with the status that README.md gives them.
-pub spec fn is_refusal(response: Response, conflicts: [Conflict]) -> Bool {
+pub spec fn is_refusal_reply(response: Response, conflicts: [Conflict]) -> Bool {
   is_forbidden = any it in conflicts { it is :locked(_) | :not_yours(_) | :may_not_lock(_) }
   response.status == (if is_forbidden { 403 } else { 409 })
     and response.bytes() is some(sent)
@@ -42,11 +42,15 @@ pub spec fn is_refusal(response: Response, conflicts: [Conflict]) -> Bool {
 
 // Whether the response is a refusal if there are conflicts, and has the status `success` if not.
 pub spec fn reports(response: Response, conflicts: [Conflict], success: Int) -> Bool {
-  if conflicts.is_empty() { response.status == success } else { is_refusal(response, conflicts) }
+  if conflicts.is_empty() {
+    response.status == success
+  } else {
+    is_refusal_reply(response, conflicts)
+  }
 }
 
 pub fn refusal(take conflicts: List<Conflict>) -> Response {
-  claim is_refusal(result, old conflicts)
+  claim is_refusal_reply(result, old conflicts)
 
   is_forbidden = conflicts.any(it => it is :locked(_) | :not_yours(_) | :may_not_lock(_))
   code = if is_forbidden { "forbidden" } else { "conflict" }

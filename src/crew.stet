@@ -25,21 +25,21 @@ fn view_of(name: Str, member: CrewMember) -> MemberView {
 }
 
 fn list(_: Staff<Text>, request: Request) -> CrewView {
-  database.read(request, state => {
-    CrewView { crew: state.crew.all().to_list().map(((name, member)) => view_of(name, member)) }
+  database.read(request, current => {
+    CrewView { crew: current.crew.all().to_list().map(((name, member)) => view_of(name, member)) }
   })
 }
 
 fn add(staff: HouseWriter, request: Request, new: NewMember) -> Response {
   token = auth.new_token()
-  response = database.write(request, staff.caller, (state, tx) => {
+  response = database.write(request, staff.caller, (current, tx) => {
     access.require_house(tx)
-    if state.crew.has(new.name) {
+    if current.crew.has(new.name) {
       fail error.conflict("that name is in use", code: "name_taken")
     }
 
     member = CrewMember { role: new.role, token_hash: codec.hex(token.hash) }
-    state.crew.insert(new.name, member)
+    current.crew.insert(new.name, member)
     http.json_of(201, view_of(new.name, member))
   })
 
@@ -48,11 +48,11 @@ fn add(staff: HouseWriter, request: Request, new: NewMember) -> Response {
 
 fn replace_token(staff: HouseWriter, request: Request, name: Name) -> Response {
   token = auth.new_token()
-  response = database.write(request, staff.caller, (state, tx) => {
+  response = database.write(request, staff.caller, (current, tx) => {
     access.require_house(tx)
-    var member = error.found(state.crew.get(name))
+    var member = error.found(current.crew.get(name))
     member.token_hash = codec.hex(token.hash)
-    state.crew.put(name, member)
+    current.crew.put(name, member)
     http.json_of(200, view_of(name, member))
   })
 
@@ -61,10 +61,10 @@ fn replace_token(staff: HouseWriter, request: Request, name: Name) -> Response {
 
 // The member's row stays, so that their name, and with it their fixtures, can't pass to a stranger.
 fn revoke_token(staff: HouseWriter, request: Request, name: Name) -> Response {
-  database.write(request, staff.caller, (state, tx) => {
+  database.write(request, staff.caller, (current, tx) => {
     access.require_house(tx)
     tx.allow_when_full()
-    if not state.crew.update(name, member => { member.token_hash = none }) {
+    if not current.crew.update(name, member => { member.token_hash = none }) {
       fail error.not_found()
     }
 

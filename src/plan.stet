@@ -110,14 +110,14 @@ spec fn leads_to(plan: Plan, groups: [Group], tx: Tx, before: Fixtures, after: F
 }
 
 // Whether this is the conflict that the action on `name` has to get, if the fixture was `was`.
-pub spec fn is_refusal_of(
+pub spec fn is_step_conflict(
   conflict: Conflict,
   name: Str,
   action: Action,
   tx: Tx,
   was: Fixture?,
 ) -> Bool {
-  is_visitor = tx.role != 2
+  is_visitor = not access.is_by_house(tx)
   match (conflict, action, was) {
     (:name_taken(it), :add(_) | :place(_, _), some(_)) => it.fixture == name
     (:unknown_fixture(it), :change(_) | :remove | :move(_), none) => it.fixture == name
@@ -136,8 +136,10 @@ pub spec fn is_refusal_of(
   }
 }
 
-spec fn refuses_a_step(conflict: Conflict, plan: Plan, tx: Tx, before: Fixtures) -> Bool {
-  any name, action in plan { is_refusal_of(conflict, name, action, tx, before.row(name)) }
+spec fn is_conflict_of_a_step(conflict: Conflict, plan: Plan, tx: Tx, before: Fixtures) -> Bool {
+  any name, action in plan {
+    is_step_conflict(conflict, name, action, tx, before.row(name))
+  }
 }
 
 // Whether `now` is what the action would leave, whoever asked. Adding a fixture that's there, or
@@ -181,7 +183,7 @@ spec fn names_the_conflicts(
     would_leave(plan.get(name), groups, tx.user_id, before.fixtures.row(name), after.row(name))
   })
     and (every conflict: Conflict {
-      if refuses_a_step(conflict, plan, tx, before.fixtures) { found.has(conflict) }
+      if is_conflict_of_a_step(conflict, plan, tx, before.fixtures) { found.has(conflict) }
     })
     and (every conflict: Conflict {
       if placing.is_missing_circuit(conflict, before.circuits, groups) { found.has(conflict) }
@@ -193,7 +195,7 @@ spec fn names_the_conflicts(
     })
     and faults.has_each(found, after.entries(), before.circuits.contents())
     and every conflict in found {
-      refuses_a_step(conflict, plan, tx, before.fixtures)
+      is_conflict_of_a_step(conflict, plan, tx, before.fixtures)
         or placing.is_missing_circuit(conflict, before.circuits, groups)
         or is_shortfall(conflict, plan, before.fixtures, after)
         or faults.is_true_of(conflict, after.entries(), before.circuits.contents())
@@ -215,30 +217,30 @@ proof fn fair_unless_refused(
   now: Fixture?,
 ) {
   claim every conflict: Conflict {
-    if is_refusal_of(conflict, name, action, tx, was) {
+    if is_step_conflict(conflict, name, action, tx, was) {
       not is_fair_step(action, groups, tx, was, now)
     }
   }
 
   claim if would_leave(action, groups, tx.user_id, was, now) and not is_unplaced(action, was, now) {
     is_fair_step(action, groups, tx, was, now)
-      or any conflict: Conflict { is_refusal_of(conflict, name, action, tx, was) }
+      or any conflict: Conflict { is_step_conflict(conflict, name, action, tx, was) }
   }
 
   named = Named { fixture: name }
   prove if would_leave(action, groups, tx.user_id, was, now) and not is_unplaced(action, was, now) {
     is_fair_step(action, groups, tx, was, now)
-      or is_refusal_of(:name_taken(named), name, action, tx, was)
-      or is_refusal_of(:unknown_fixture(named), name, action, tx, was)
-      or is_refusal_of(:locked(named), name, action, tx, was)
-      or is_refusal_of(:not_yours(named), name, action, tx, was)
-      or is_refusal_of(:may_not_lock(named), name, action, tx, was)
+      or is_step_conflict(:name_taken(named), name, action, tx, was)
+      or is_step_conflict(:unknown_fixture(named), name, action, tx, was)
+      or is_step_conflict(:locked(named), name, action, tx, was)
+      or is_step_conflict(:not_yours(named), name, action, tx, was)
+      or is_step_conflict(:may_not_lock(named), name, action, tx, was)
   }
 }
 
 // Carries out the whole plan, or changes nothing and returns the conflicts.
 pub fn apply(edit current: State, tx: Tx, plan: Plan, groups: [Group] = []) -> List<Conflict> {
-  claim fails == (tx.role < 1)
+  claim fails == access.is_by_stagehand(tx)
   claim identical(current, State { ..old current, fixtures: current.fixtures })
   claim if succeeds and result.is_empty() {
     leads_to(plan, groups, tx, old current.fixtures, current.fixtures)
@@ -279,17 +281,20 @@ pub fn apply(edit current: State, tx: Tx, plan: Plan, groups: [Group] = []) -> L
       }
     }
 
-    invariant every conflict in found { refuses_a_step(conflict, plan, tx, current.fixtures) }
+    invariant every conflict in found {
+      is_conflict_of_a_step(conflict, plan, tx, current.fixtures)
+    }
+
     invariant every other, asked in plan {
       every conflict: Conflict {
         if not _rest.has(other)
-            and is_refusal_of(conflict, other, asked, tx, current.fixtures.row(other)) {
+            and is_step_conflict(conflict, other, asked, tx, current.fixtures.row(other)) {
           found.has(conflict)
         }
       }
     }
 
-    if take_step(edit draft, tx, name, action) is some(refusal) { found.push(refusal) }
+    if take_step(edit draft, tx, name, action) is some(reason) { found.push(reason) }
   }
 
   spec refusals = found
@@ -298,7 +303,7 @@ pub fn apply(edit current: State, tx: Tx, plan: Plan, groups: [Group] = []) -> L
   } by {
     prove every name, action in plan {
       every conflict: Conflict {
-        not is_refusal_of(conflict, name, action, tx, current.fixtures.row(name))
+        not is_step_conflict(conflict, name, action, tx, current.fixtures.row(name))
       }
     } by {
       fair_unless_refused(name, action, groups, tx, current.fixtures.row(name), after.row(name))
@@ -340,7 +345,7 @@ fn take_step(edit draft: Fixtures, tx: Tx, name: Str, action: Action) -> Conflic
   claim every other: Text { other == name or draft.row(other) == (old draft).row(other) }
   claim would_leave(action, [], tx.user_id, (old draft).row(name), draft.row(name))
   claim every conflict: Conflict {
-    (result == conflict) == is_refusal_of(conflict, name, action, tx, (old draft).row(name))
+    (result == conflict) == is_step_conflict(conflict, name, action, tx, (old draft).row(name))
   }
 
   was = draft.get(name)

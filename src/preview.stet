@@ -19,7 +19,7 @@ fn preview(patcher: Patcher, asked: Repatch) -> Response {
   }
 
   claim if succeeds and asked.to_plan().1 is [_, ..] {
-    conflict.is_refusal(result, asked.to_plan().1)
+    conflict.is_refusal_reply(result, asked.to_plan().1)
   }
 
   (steps, repeats) = asked.to_plan()

@@ -9,7 +9,7 @@ import ./state { Circuits, Fixtures }
 
 // Whether the fixture called `name` is now called `to`, which no other was, and nothing else
 // differs.
-spec fn is_renaming(before: Fixtures, after: Fixtures, name: Text, to: Text) -> Bool {
+spec fn differs_only_by_rename(before: Fixtures, after: Fixtures, name: Text, to: Text) -> Bool {
   before.row(name) is not none and (to == name or before.row(to) is none) and every each: Text {
     after.row(each)
       == if each == to { before.row(name) } else if each == name { none } else { before.row(each) }
@@ -17,8 +17,14 @@ spec fn is_renaming(before: Fixtures, after: Fixtures, name: Text, to: Text) -> 
 }
 
 // Whether the rename has to get this conflict: the one that a change would, or `name_taken`.
-spec fn is_refusal_of(conflict: Conflict, tx: Tx, before: Fixtures, name: Text, to: Text) -> Bool {
-  plan.is_refusal_of(conflict, name, :change(Edits {}), tx, before.row(name))
+spec fn is_rename_conflict(
+  conflict: Conflict,
+  tx: Tx,
+  before: Fixtures,
+  name: Text,
+  to: Text,
+) -> Bool {
+  plan.is_step_conflict(conflict, name, :change(Edits {}), tx, before.row(name))
     or (conflict is :name_taken(it)
       and it.fixture == to
       and to != name
@@ -32,16 +38,16 @@ spec fn times_patched(fixtures: Fixtures, light: Fixture) -> Int {
 
 // Renames the fixture, or changes nothing and returns the conflicts.
 pub fn apply(edit fixtures: Fixtures, tx: Tx, name: Str, to: Str) -> List<Conflict> {
-  claim fails == (tx.role < 1 or (old fixtures).row(name) is none)
+  claim fails == (access.is_by_stagehand(tx) or (old fixtures).row(name) is none)
   claim if succeeds and result.is_empty() {
-    is_renaming(old fixtures, fixtures, name, to)
+    differs_only_by_rename(old fixtures, fixtures, name, to)
   } else {
     identical(fixtures, old fixtures)
   }
 
   claim every conflict: Conflict {
     if succeeds {
-      result.has(conflict) == is_refusal_of(conflict, tx, old fixtures, name, to)
+      result.has(conflict) == is_rename_conflict(conflict, tx, old fixtures, name, to)
     }
   }
 
@@ -61,7 +67,7 @@ pub fn apply(edit fixtures: Fixtures, tx: Tx, name: Str, to: Str) -> List<Confli
   access.require_patcher(tx)
   fixture = error.found(fixtures.get(name))
   var found = List<Conflict>()
-  if access.denial(tx, name, fixture, fixture.locked) is some(refusal) { found.push(refusal) }
+  if access.denial(tx, name, fixture, fixture.locked) is some(reason) { found.push(reason) }
   if to == name { return found }
 
   if fixtures.has(to) { found.push(:name_taken(Named { fixture: to })) }

@@ -43,7 +43,7 @@ fn repatch(patcher: Patcher, request: Request, asked: Repatch) -> Response {
   }
 
   claim if succeeds and asked.to_plan().1 is [_, ..] {
-    conflict.is_refusal(result, asked.to_plan().1)
+    conflict.is_refusal_reply(result, asked.to_plan().1)
   }
 
   (steps, repeats) = asked.to_plan()

@@ -79,7 +79,7 @@ pub fn conflicts(fixtures: Fixtures, circuits: Circuits) -> List<Conflict> {
 
 // Whether this very fixture has left a name that's now free, and is on the sheet no more often than
 // it was.
-fn is_renamed(fixture: Fixture?, before: Fixtures, after: Fixtures) -> Bool {
+fn comes_from_a_freed_name(fixture: Fixture?, before: Fixtures, after: Fixtures) -> Bool {
   has_left = not after.all_changes(before, (_, was, now) => was != fixture or now is not none)
   has_left and after.total_change(before, each => Int(each == fixture)) == 0
 }
@@ -151,7 +151,7 @@ pub State is saved_state.Stored {
     owners_are_fixed = fixtures.all_changes(before.fixtures, (_, was, now) => {
       now is none
         or now?.owner == (was?.owner else tx.user_id)
-        or (was is none and is_renamed(now, before.fixtures, fixtures))
+        or (was is none and comes_from_a_freed_name(now, before.fixtures, fixtures))
     })
 
     kept_owners = tx.keeps_rule("a fixture's owner is whoever added it", owners_are_fixed)
