@@ -22,15 +22,15 @@ fn preview(patcher: Patcher, asked: Repatch) -> Response {
     conflict.is_refusal_reply(result, asked.to_plan().1)
   }
 
-  (steps, repeats) = asked.to_plan()
-  if not repeats.is_empty() { return conflict.refusal(repeats) }
-  database.change(patcher.caller, (current, tx) => {
-    claim tx.saves_nothing()
-    claim if succeeds {
-      last plan.apply returned named and conflict.reports(result, named, 200)
-    }
+  asked.with_plan(steps => {
+    database.change(patcher.caller, (current, tx) => {
+      claim tx.saves_nothing()
+      claim if succeeds {
+        last plan.apply returned named and conflict.reports(result, named, 200)
+      }
 
-    tx.dry_run()
-    asked.carry_out(edit current, tx, steps)
+      tx.dry_run()
+      asked.carry_out(edit current, tx, steps)
+    })
   })
 }

@@ -46,18 +46,27 @@ fn repatch(patcher: Patcher, request: Request, asked: Repatch) -> Response {
     conflict.is_refusal_reply(result, asked.to_plan().1)
   }
 
-  (steps, repeats) = asked.to_plan()
-  if not repeats.is_empty() { return conflict.refusal(repeats) }
-  database.write(request, patcher.caller, (current, tx) => {
-    claim if succeeds {
-      last plan.apply returned named and conflict.reports(result, named, 200)
-    }
+  asked.with_plan(steps => {
+    database.write(request, patcher.caller, (current, tx) => {
+      claim if succeeds {
+        last plan.apply returned named and conflict.reports(result, named, 200)
+      }
 
-    asked.carry_out(edit current, tx, steps)
+      asked.carry_out(edit current, tx, steps)
+    })
   })
 }
 
-// A preview runs this too, so that it can't say anything else.
+// A preview runs these two as well, so that it can't say anything else. A check that doesn't need
+// the sheet goes in the first, and one that does in the second.
+
+// Refuses the request, or gives its plan to `start_change`.
+pub fn Repatch.with_plan<E>(self, start_change: fn(Plan) -> Response fails E) -> Response {
+  (steps, repeats) = @to_plan()
+  if not repeats.is_empty() { return conflict.refusal(repeats) }
+  start_change(steps)
+}
+
 pub fn Repatch.carry_out(self, edit current: State, tx: Tx, steps: Plan) -> Response {
   found = plan.apply(edit current, tx, steps, @place)
   if not found.is_empty() { return conflict.refusal(found) }
