@@ -4,8 +4,9 @@ import json { Json }
 import server/http { Request, Response, SignedIn }
 import server/verbs { Verbs }
 import ./access { Patcher }
+import ./actions { Action, Edits, NewFixture }
 import ./conflict
-import ./plan { Action, Edits, NewFixture }
+import ./plan
 import ./renaming
 import ./sheet { Fixture, Name }
 import ./state { CrewMember, State, database }

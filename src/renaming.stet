@@ -2,8 +2,9 @@
 import error
 import server/saved_state { Tx }
 import ./access
+import ./actions { Edits }
 import ./conflict { Conflict, Named }
-import ./plan { Edits }
+import ./plan_meaning
 import ./sheet { Fixture }
 import ./state { Circuits, Fixtures }
 
@@ -24,7 +25,7 @@ spec fn is_rename_conflict(
   name: Text,
   to: Text,
 ) -> Bool {
-  plan.is_step_conflict(conflict, name, :change(Edits {}), tx, before.row(name))
+  plan_meaning.is_step_conflict(conflict, name, :change(Edits {}), tx, before.row(name))
     or (conflict is :name_taken(it)
       and it.fixture == to
       and to != name

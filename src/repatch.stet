@@ -5,9 +5,10 @@ import server/http { Request, Response }
 import server/saved_state { Tx }
 import server/verbs { Verbs }
 import ./access { Patcher }
+import ./actions { Action, Edits, NewFixture, Plan }
 import ./conflict { Conflict, Named }
 import ./placing { Group }
-import ./plan { Action, Edits, NewFixture, Plan }
+import ./plan
 import ./sheet { Fixture, Name }
 import ./state { Fixtures, State, database }
 
