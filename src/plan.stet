@@ -5,9 +5,9 @@ import ./access
 import ./actions { Action, Plan }
 import ./conflict { Conflict, Named }
 import ./placing { Group, Light }
-import ./plan_lemmas { fair_unless_refused, same_rows_same_entries }
+import ./plan_lemmas
 import ./plan_meaning {
-  is_conflict_of_a_step, is_fair_step, is_step_conflict, leads_to, names_the_conflicts, would_leave,
+  is_conflict_of_a_step, is_step_conflict, leads_to, names_the_conflicts, would_leave,
 }
 import ./sheet { Fixture }
 import ./state { Fixtures, State }
@@ -49,11 +49,36 @@ pub fn apply(edit current: State, tx: Tx, plan: Plan, groups: [Group] = []) -> L
   }
 
   access.require_patcher(tx)
-  var draft = copy current.fixtures, found = List<Conflict>()
+  var draft = copy current.fixtures
+  var found = take_steps(edit draft, tx, plan)
+  lights = lights_of(plan, current.fixtures, tx.user_id)
+  found.append(placing.missing_circuits(current.circuits, groups))
+  found.append(placing.place(edit draft, current.circuits, groups, lights))
+  found.append(state.conflicts(draft, current.circuits))
+
+  // Every conflict has been found, and the other claims follow from that.
+  proof plan_lemmas.done_if_no_conflict(found, plan, groups, tx, current, draft)
+  proof plan_lemmas.no_conflict_if_safe(found, plan, groups, tx, current, draft)
+
+  if found.is_empty() { current.fixtures = draft }
+  found
+}
+
+// Takes every step on the draft, and returns the conflicts that the steps themselves have.
+fn take_steps(edit draft: Fixtures, tx: Tx, plan: Plan) -> List<Conflict> {
+  claim every name: Text {
+    would_leave(plan.get(name), [], tx.user_id, (old draft).row(name), draft.row(name))
+  }
+
+  claim every conflict: Conflict {
+    result.has(conflict) == is_conflict_of_a_step(conflict, plan, tx, old draft)
+  }
+
+  var found = List<Conflict>()
   for name, action in plan {
     // Only the fixtures that the loop has reached differ.
     invariant every other: Text {
-      (asked, was) = (plan.get(other), current.fixtures.row(other))
+      (asked, was) = (plan.get(other), (old draft).row(other))
       if _rest.has(other) {
         draft.row(other) == was
       } else {
@@ -61,14 +86,11 @@ pub fn apply(edit current: State, tx: Tx, plan: Plan, groups: [Group] = []) -> L
       }
     }
 
-    invariant every conflict in found {
-      is_conflict_of_a_step(conflict, plan, tx, current.fixtures)
-    }
-
+    invariant every conflict in found { is_conflict_of_a_step(conflict, plan, tx, old draft) }
     invariant every other, asked in plan {
       every conflict: Conflict {
         if not _rest.has(other)
-            and is_step_conflict(conflict, other, asked, tx, current.fixtures.row(other)) {
+            and is_step_conflict(conflict, other, asked, tx, (old draft).row(other)) {
           found.has(conflict)
         }
       }
@@ -77,44 +99,6 @@ pub fn apply(edit current: State, tx: Tx, plan: Plan, groups: [Group] = []) -> L
     if take_step(edit draft, tx, name, action) is some(reason) { found.push(reason) }
   }
 
-  spec refusals = found
-  prove every after: Fixtures {
-    if leads_to(plan, groups, tx, current.fixtures, after) { refusals.is_empty() }
-  } by {
-    prove every name, action in plan {
-      every conflict: Conflict {
-        not is_step_conflict(conflict, name, action, tx, current.fixtures.row(name))
-      }
-    } by {
-      fair_unless_refused(name, action, groups, tx, current.fixtures.row(name), after.row(name))
-    }
-  }
-
-  lights = lights_of(plan, current.fixtures, tx.user_id)
-  found.append(placing.missing_circuits(current.circuits, groups))
-  found.append(placing.place(edit draft, current.circuits, groups, lights))
-
-  // With no groups, the draft is the only sheet that the plan can lead to.
-  prove every after: Fixtures {
-    if groups.is_empty() and leads_to(plan, groups, tx, current.fixtures, after) {
-      found.is_empty() and identical(after.entries(), draft.entries())
-    }
-  } by {
-    prove lights.is_empty()
-    same_rows_same_entries(after, draft)
-  }
-
-  found.append(state.conflicts(draft, current.circuits))
-  prove names_the_conflicts(found, plan, groups, tx, current, draft)
-  prove every name, action in plan {
-    if found.is_empty() {
-      is_fair_step(action, groups, tx, current.fixtures.row(name), draft.row(name))
-    }
-  } by {
-    fair_unless_refused(name, action, groups, tx, current.fixtures.row(name), draft.row(name))
-  }
-
-  if found.is_empty() { current.fixtures = draft }
   found
 }
 
