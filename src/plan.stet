@@ -86,16 +86,6 @@ fn take_steps(edit draft: Fixtures, tx: Tx, plan: Plan) -> List<Conflict> {
       }
     }
 
-    invariant every conflict in found { is_conflict_of_a_step(conflict, plan, tx, old draft) }
-    invariant every other, asked in plan {
-      every conflict: Conflict {
-        if not _rest.has(other)
-            and is_step_conflict(conflict, other, asked, tx, (old draft).row(other)) {
-          found.has(conflict)
-        }
-      }
-    }
-
     if take_step(edit draft, tx, name, action) is some(reason) { found.push(reason) }
   }
 

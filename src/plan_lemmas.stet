@@ -53,8 +53,6 @@ pub proof fn no_conflict_if_safe(
       every conflict: Conflict {
         not is_step_conflict(conflict, name, action, tx, before.fixtures.row(name))
       }
-    } by {
-      fair_unless_refused(name, action, groups, tx, before.fixtures.row(name), after.row(name))
     }
 
     // With no groups, the draft is the only sheet that the plan can lead to.
