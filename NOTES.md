@@ -43,18 +43,14 @@ forgets the changes, the crew members and the keys that came after its backup.
   the service takes its owner's word for them.
 - A circuit may be loaded exactly to its limit. Every fixture counts at its full wattage. A limit
   can't be lowered below its load.
-- House staff may change or remove a locked fixture without unlocking it, and a change leaves it
-  locked. They may change or lock a visitor's fixture too, and then its owner can't change it.
+- House staff needn't unlock a fixture to change or remove it, and a change leaves it locked. They
+  may lock a visitor's fixture too.
 - Visitors have no allowance, so one of them may take all of the spare watts or places.
 - A sheet holds up to 10,000 fixtures and 10,000 circuits. Going over gets 409, with a message and no
   list of conflicts. A repatch or its preview may have 20,000 entries in 8 MiB, counting the lights
   in its groups, and any other body 64 KiB.
-- An `idempotency-key` lasts a day, and each person may have 20,000 at a time. After that, their
-  writes with a new key get 429, and those with no key still work.
 - A write's query or condition gets 400 even if the header is empty, the name in the path or the
   body is bad, or it's a retry of a write that was saved. With both, the message names the query.
-- A token is never sent twice, so repeating a request that made one gets 409 `already_done`. If its
-  reply was lost, ask for a new token.
 - As a fixture's `owner`, house staff appear as `house:NAME`.
 - House staff come only from `HOUSE_TOKENS`, so adding or dropping one takes a restart.
 - A crew member's fixtures stay on the sheet when their token is revoked, and are theirs again if
@@ -69,5 +65,4 @@ forgets the changes, the crew members and the keys that came after its backup.
 - If two people change the same field of a fixture, and each change is safe, the later one stands.
 - A group may have no lights, and its circuits still have to exist. It may list a universe or a
   circuit twice, which changes nothing.
-- A wish that can't be met isn't a conflict, even if it would run past address 512.
 - If a repatch's other lists overload a circuit, no light is placed on it, even one of 0 watts.

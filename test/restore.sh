@@ -1,23 +1,6 @@
 #!/usr/bin/env bash
 # Runs README.md's own commands to start, back up and restore the built server.
-set -u
-readme=$(dirname "$0")/../README.md
-trap 'kill $(jobs -p) 2>/dev/null; wait' EXIT
-
-fail() { echo "$1" >&2; exit 1; }
-
-stet() { mkdir tmp && ln -s "$PROGRAM" tmp/main; }  # The program has been built already.
-
-# Runs the first indented block after a line that starts with these words.
-follow() {
-  local steps
-  steps=$(awk -v words="$1" '
-    index($0, words) == 1 { found = 1 }
-    found && /^    / { print; printed = 1; next }
-    printed { exit }' "$readme")
-  [ -n "$steps" ] || fail "README.md has no steps after \"$1\""
-  eval "$steps"
-}
+. "$(dirname "$0")/readme.bash"
 
 await_service() {
   for _ in $(seq 300); do
